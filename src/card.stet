@@ -1,0 +1,66 @@
+// Reads cards. Nothing here can change one.
+import io
+import system { FileTime }
+import ./content { Content, read_content }
+
+// `path` starts at the top of the card.
+pub data CardFile { path: Text, modified: FileTime, content: Content }
+
+// Something on a card that can't be copied, or a part of it that couldn't be seen.
+pub data Obstacle { path: Text, reason: Text }
+
+// What's on a card, going by its folders alone.
+pub data Outline { files: Map<Text, io.Stat> = Map(), obstacles: List<Obstacle> = [] }
+
+// What's on a card, with every byte read. The files are sorted by path.
+pub data Reading { files: List<CardFile>, obstacles: List<Obstacle> = [] }
+
+// A card in a reader. Its folder is private, and is open only to read.
+pub type Card { folder: io.Folder }
+
+pub fn Card.open(path: Path) -> Card { Card { folder: io.Folder.open_to_read(path) } }
+
+pub fn Card.location(self) -> Str { @folder.name }
+
+pub fn Card.open_file(self, path: Str) -> io.File { @folder.open(path) }
+
+// This doesn't use `walk`, which passes over a name that a damaged card lists and then can't find.
+pub fn Card.outline(self) -> Outline {
+  var outline = Outline {}, pending: List<Text> = [""]
+  while pending.pop() is some(path) {
+    {
+      stat = @folder.stat(path) else fail @folder.error(path, :missing)
+      match stat.kind {
+        :file => outline.files[path] = stat
+        :folder => for name in reverse @folder.list_names(path) {
+          pending.push(if path.is_empty() { name } else { "{path}/{name}" })
+        }
+        else => fail @folder.error(path, :not_file)
+      }
+    } catch e {
+      outline.obstacles.push(Obstacle { path, reason: "{e.reason}" })
+    }
+  }
+
+  outline
+}
+
+pub fn Card.read(self) -> Reading {
+  before = @outline()
+  var reading = Reading { files: [], obstacles: before.obstacles }
+  for path, stat in before.files {
+    content = read_content(@open_file(path)) catch e {
+      reading.obstacles.push(Obstacle { path, reason: "{e.reason}" })
+      continue
+    }
+
+    reading.files.push(CardFile { path, modified: stat.modified, content })
+  }
+
+  if @outline() != before {
+    reading.obstacles.push(Obstacle { path: "", reason: "it changed while it was being read" })
+  }
+
+  reading.files.sort_by(file => file.path[..])
+  reading
+}

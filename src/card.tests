@@ -1,0 +1,33 @@
+import file_details
+import system { FakeDisk }
+
+with Fs, Disk, FileInfo, FileControl = FakeDisk.new()
+
+test "every file is read, even a hidden or an empty one" {
+  Fs.files["card/CLIP/C0001.MP4"] = "abc".bytes
+  Fs.files["card/.index"] = []
+  reading = Card.open("card").read()
+  expect reading.obstacles.is_empty()
+  expect reading.files.map(file => "{file.path} {file.content.size} {file.content.sha256}") == [
+    ".index 0 e3b0c44298fc1c149afbf4c8996fb92427ae41e4649b934ca495991b7852b855",
+    "CLIP/C0001.MP4 3 ba7816bf8f01cfea414140de5dae2223b00361a396177a9cb410ff61f20015ad",
+  ]
+}
+
+test "files that differ only in their last byte have different contents" {
+  Fs.files["card/a"] = concat(["x".repeat(70_000), "1"])
+  Fs.files["card/b"] = concat(["x".repeat(70_000), "2"])
+  files = Card.open("card").read().files
+  expect files[0].content.head == files[1].content.head
+  expect files[0].content != files[1].content
+}
+
+test "what can't be read is an obstacle, and the rest is still read" {
+  for path in ["good", "locked", "shut/inner"] { Fs.files["card/{path}"] = "abc".bytes }
+  file_details.make_symlink("good", "card/link")
+  file_details.chmod("card/locked", 0)
+  file_details.chmod("card/shut", 0)
+  reading = Card.open("card").read()
+  expect reading.files.map(file => file.path) == ["good"]
+  expect reading.obstacles.map(obstacle => obstacle.path).sorted() == ["link", "locked", "shut"]
+}
