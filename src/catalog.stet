@@ -1,0 +1,35 @@
+// The listings of all the cards that have been scanned.
+import json { Json }
+import ./card { CardFile }
+import ./names { Name, is_same_name }
+import ./refusal { Refusal }
+
+// What a card held when it was scanned. It never changes, so a reused card gets a new one.
+pub data Listing { name: Name, files: List<CardFile> }
+
+pub type Catalog { pub readonly listings: List<Listing> = [] }
+
+pub Catalog is Json { is_saved = true }
+
+pub fn Catalog.new() -> Catalog { Catalog {} }
+
+pub fn Catalog.named(self, name: Str) -> read Listing? {
+  @listings.first_where(listing => is_same_name(listing.name, name))
+}
+
+// Finds the listing that has exactly these paths and contents.
+pub fn Catalog.listing_of(self, files: [CardFile]) -> read Listing? {
+  @listings.first_where(listing => {
+    listing.files.size == files.size and every at in 0..files.size {
+      listing.files[at].path == files[at].path and listing.files[at].content == files[at].content
+    }
+  })
+}
+
+pub fn Catalog.add(edit self, take listing: Listing) {
+  if @named(listing.name) is not none {
+    fail Refusal("{listing.name} is already listed with other files, so give this card a new name")
+  }
+
+  @listings.push(listing)
+}

@@ -1,0 +1,29 @@
+// The folder where the program keeps its own records.
+import io
+import json { Json }
+import ./catalog { Catalog }
+import ./refusal { Refusal }
+
+pub fn load_catalog(project: Path) -> Catalog { load("{project}/cards.json", Catalog.new()) }
+
+pub fn change_catalog(project: Path, change: fn(edit Catalog) fails Refusal) {
+  update(project, "{project}/cards.json", Catalog.new(), change)
+}
+
+fn load<T: Json + Owned>(file: Path, take empty: T) -> T {
+  saved = io.read(file) catch io.Error { reason: :missing, .. } { return empty }
+  json.decode_saved<T>(saved) catch e { fail Refusal("{file} is damaged: {e}") }
+}
+
+fn update<T: Json + Owned>(
+  project: Path,
+  file: Path,
+  take empty: T,
+  change: fn(edit T) fails Refusal,
+) {
+  io.make_folders(project)
+  _lock = io.lock("{project}/")
+  var records = load(file, empty)
+  change(edit records)
+  io.save(file, json.pretty(json.encode(records)))
+}

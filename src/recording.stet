@@ -1,0 +1,42 @@
+// The commands that keep the project's records.
+import io
+import ./card { Card }
+import ./catalog { Listing }
+import ./names { Name }
+import ./project { change_catalog }
+import ./refusal { Refusal }
+import ./report { amount_text, say, say_obstacles }
+import ./status { Status }
+
+pub fn scan(project: Path, name: Name, folder: Path, salvage: Bool) -> Status {
+  if io.is_within(project, folder) {
+    fail Refusal("the project's folder, {project}, is on the card, which must never be changed")
+  }
+
+  reading = Card.open(folder).read()
+  if reading.files.is_empty() {
+    say_obstacles(reading.obstacles)
+    fail Refusal("no files could be read in {folder}. Is the card in its reader?")
+  }
+
+  // A loose reader is likelier than a damaged card, so a part isn't listed unless that's asked for.
+  if not reading.obstacles.is_empty() and not salvage {
+    say_obstacles(reading.obstacles)
+    fail Refusal("the card wasn't listed. Try again, or add --salvage to list what can be read")
+  }
+
+  var known_as: Name? = none
+  change_catalog(project, catalog => {
+    known_as = catalog.listing_of(reading.files)?.name
+    if known_as is none { catalog.add(Listing { name, files: reading.files }) }
+  })
+
+  if known_as is some(known) {
+    say("This card is already listed as {known}.")
+  } else {
+    say("Listed {name}: {amount_text(reading.files)}.")
+  }
+
+  say_obstacles(reading.obstacles)
+  if reading.obstacles.is_empty() { :done } else { :unfinished }
+}
