@@ -79,3 +79,43 @@ test "part of a card is listed only with --salvage" with scenarios {
     }
   })
 }
+
+// Volumes X and X2 share a disk.
+fn with_drives(scene: fn()) {
+  with_cards(() => {
+    main_host().edit_disk(
+      disk => for folder in ["x", "x2", "y"] {
+        disk.folders[folder] = true
+        disk.mount(folder)
+      }
+    )
+
+    _ = output_of("register X --disk lacie -d x")
+    _ = output_of("register X2 --disk LaCie -d x2")
+    _ = output_of("register Y --disk seagate -d y")
+    scene()
+  })
+}
+
+test "registering a volume again corrects it, and a name is used once" with scenarios {
+  with_drives(() => {
+    expect_refusal("register X --disk seagate -d y", "already called X")
+    expect output_of("register Z --disk toshiba -d x2") == """
+      Volume X is on disk lacie.
+      Volume Y is on disk seagate.
+      Volume Z is on disk toshiba.
+
+      """
+  })
+}
+
+test "a card isn't labeled as a volume" with scenarios {
+  with_cards(() => {
+    write_file("c/DCIM/100GOPRO/GX010001.MP4", "okada ride")
+    _ = output_of("scan A001 a")
+    for folder in ["a", "c"] {
+      expect_refusal("register X --disk lacie -d {folder}", "looks like a card")
+      expect read_file("{folder}/.cardclear-volume") is none
+    }
+  })
+}

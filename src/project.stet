@@ -3,11 +3,18 @@ import io
 import json { Json }
 import ./catalog { Catalog }
 import ./refusal { Refusal }
+import ./register { Register }
 
 pub fn load_catalog(project: Path) -> Catalog { load("{project}/cards.json", Catalog.new()) }
 
 pub fn change_catalog(project: Path, change: fn(edit Catalog) fails Refusal) {
   update(project, "{project}/cards.json", Catalog.new(), change)
+}
+
+pub fn load_register(project: Path) -> Register { load("{project}/register.json", Register.new()) }
+
+pub fn change_register(project: Path, change: fn(edit Register) fails Refusal) {
+  update(project, "{project}/register.json", Register.new(), change)
 }
 
 fn load<T: Json + Owned>(file: Path, take empty: T) -> T {

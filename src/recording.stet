@@ -2,9 +2,11 @@
 import io
 import ./card { Card }
 import ./catalog { Listing }
+import ./drive
 import ./names { Name }
-import ./project { change_catalog }
+import ./project { change_catalog, change_register, load_catalog, load_register }
 import ./refusal { Refusal }
+import ./register { Volume }
 import ./report { amount_text, say, say_obstacles }
 import ./status { Status }
 
@@ -39,4 +41,14 @@ pub fn scan(project: Path, name: Name, folder: Path, salvage: Bool) -> Status {
 
   say_obstacles(reading.obstacles)
   if reading.obstacles.is_empty() { :done } else { :unfinished }
+}
+
+pub fn register_volume(project: Path, name: Name, disk: Name, folder: Path) -> Status {
+  id = drive.label(io.Folder.open_to_edit(folder), load_catalog(project).listings)
+  change_register(project, volumes => volumes.enter(Volume { id, name, disk }))
+  for volume in load_register(project).volumes {
+    say("Volume {volume.name} is on disk {volume.disk}.")
+  }
+
+  :done
 }
