@@ -16,9 +16,13 @@ pub data Outline { files: Map<Text, io.Stat> = Map(), obstacles: List<Obstacle> 
 pub data Reading { files: List<CardFile>, obstacles: List<Obstacle> = [] }
 
 // A card in a reader. Its folder is private, and is open only to read.
-pub type Card { folder: io.Folder }
+pub type Card { folder: io.Folder, pub readonly device: Int }
 
-pub fn Card.open(path: Path) -> Card { Card { folder: io.Folder.open_to_read(path) } }
+pub fn Card.open(path: Path) -> Card {
+  folder = io.Folder.open_to_read(path)
+  top = folder.stat() else fail io.error(path, :missing)
+  Card { folder, device: top.device }
+}
 
 pub fn Card.location(self) -> Str { @folder.name }
 

@@ -1,39 +1,91 @@
-// Tells which volume a folder is, by a label that's written in it. A mount point can't tell, since
-// it may be left behind when its drive is unplugged, or be given to another drive or to a card.
+// A connected volume, and the copies that have been verified on it during this run. Nothing is
+// remembered from earlier runs, so there's no record to disagree with the drive after a power cut.
 import io
-import uuid
-import ./catalog { Listing }
-import ./refusal { Refusal }
+import ./content { Content, read_content, read_head }
+import ./register { Volume }
+import ./report { warn }
 
-const label_file = ".cardclear-volume"
+// The program changes nothing on a volume outside this folder, apart from writing its label.
+pub const own_folder = "cardclear"
 
-const camera_folders: List<Text> = [
-  "dcim", "private", "avchd", "xdroot", "m4root", "bpav", "contents",
-]
+// `stat` is from just before the file was read.
+data VerifiedCopy { path: Text, stat: io.Stat }
 
-pub fn read_label(folder: io.Folder) -> Text? {
-  label = folder.read_text(label_file) catch io.Error { reason: :missing, .. } { return none }
-  label.trim()
+pub type Drive {
+  pub readonly volume: Volume,
+  pub readonly folder: io.Folder,
+  pub readonly device: Int,
+  copies: Map<Content, List<VerifiedCopy>> = Map(),
 }
 
-// Returns the volume's id, after giving it one if it has none.
-pub fn label(folder: io.Folder, listings: [Listing]) -> Text {
-  if read_label(folder) is some(id) {
-    folder.sync()  // The run that wrote it may have been stopped before this.
-    return id
-  }
-
-  if looks_like_card(folder, listings) {
-    fail Refusal("{folder.name} looks like a card. If it's a drive, register a new folder on it")
-  }
-
-  id = "{uuid.v4(Random.bytes(16))}"
-  folder.save_new(label_file, "{id}\n")
-  id
+pub fn Drive.new(volume: Volume, take folder: io.Folder) -> Drive {
+  top = folder.stat() else fail folder.error("", :missing)
+  Drive { volume, folder, device: top.device }
 }
 
-fn looks_like_card(folder: io.Folder, listings: [Listing]) -> Bool {
-  names = folder.list_names()
-  names.any(name => camera_folders.has(name.lower_ascii()) or name.ends_with(".RDM"))
-    or listings.any(listing => listing.files.all(file => names.has(file.path.cut('/').0)))
+pub fn Drive.paths_of(self, content: Content) -> List<Text> {
+  copies = @copies.get(content) else return []
+  copies.map(found => found.path)
+}
+
+// Finds and verifies the copies of these contents, whatever they're called and whoever made them.
+pub fn Drive.survey(edit self, wanted: [Content]) {
+  sizes = Set.of(wanted.map(content => Int(content.size)))
+  heads = Set.of(wanted.map(content => content.head))
+  entries = @folder.walk(enter: may_hold_copies, on_failure: (_, e) => warn(e.unquoted()))
+  for entry in entries {
+    // Another disk may be mounted somewhere below this one.
+    is_own_file = entry.stat.kind is :file and entry.stat.device == @device
+    if not is_own_file or not sizes.has(entry.stat.size) { continue }
+    {
+      file = @folder.open(entry.name)
+      if heads.has(read_head(file)) {
+        content = read_content(file)
+        @copies.get_or_insert(content, []).push(VerifiedCopy { path: entry.name, stat: entry.stat })
+      }
+    } catch e {
+      warn(e.unquoted())
+    }
+  }
+}
+
+// A file in the trash is no copy, and systems keep their trash in hidden folders. But a card's own
+// hidden folders are copied like any others.
+fn may_hold_copies(folder: Str) -> Bool {
+  folder.starts_with("{own_folder}/")
+    or not folder.split('/').any(name => name.get(0) is some('.' | '$' | '#' | '@'))
+}
+
+// Forgets the copies of these contents that have changed or gone since they were read. The others
+// are flushed to the disk, since one that another program has just made may still be in memory.
+pub fn Drive.confirm(edit self, contents: [Content]) {
+  paths =
+    contents.flat_map(content => @paths_of(content)).flat_map(path => with_folders_above(path))
+  @folder.sync_all(Set.of(paths).keys()) catch e {
+    warn(e.unquoted())
+    @copies = Map()
+  }
+
+  for content in contents {
+    edit copies = @copies.get(content) else continue
+    copies = copies.filter(found => is_unchanged(@folder, found))
+  }
+}
+
+fn is_unchanged(folder: io.Folder, found: VerifiedCopy) -> Bool {
+  stat = folder.stat(found.path) catch e {
+    warn(e.unquoted())
+    return false
+  }
+
+  stat == found.stat
+}
+
+fn with_folders_above(path: Str) -> List<Text> {
+  var paths: List<Text> = ["", path]
+  for at, byte in path.bytes {
+    if byte == '/' { paths.push(path[..at]) }
+  }
+
+  paths
 }

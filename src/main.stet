@@ -2,17 +2,20 @@
 import cli
 import io
 import settings
-import system
+import ./desk { Selection }
 import ./names { Name }
 import ./recording
 import ./refusal { Refusal }
+import ./report { warn }
 import ./status { Status }
+import ./verdict
 
 // Copies camera cards onto two physical disks, and says which cards are safe to reuse.
 // Its records are kept in the folder that CARDCLEAR_PROJECT names, or else in ~/.cardclear.
 type Command =
-  | register(volume: Name, Registration)    // say which physical disk a volume is on
+  | register(volume: Name, Registration)  // say which physical disk a volume is on
   | scan(name: Name, card: cli.File, Scan)  // read a card, and list it under a new name
+  | verdict(Work)  // check the copies, and say which cards are safe to reuse
 
 data Registration {
   disk: Name,       // the physical disk. Give all of its partitions the same name
@@ -23,7 +26,21 @@ data Scan {
   salvage: Bool,  // list what can be read of a damaged card
 }
 
+type Drives = List<cli.File> where it.size > 0
+
+data Work {
+  cards: List<cli.File>,  // where a card is mounted. With no card, every listing is used
+  listed: List<Name>,     // a card that isn't in a reader
+  drives: Drives,         // where a registered volume is mounted
+  trust_register: Bool,   // believe the register even of folders on one file system
+}
+
 Command is cli.Cli
+
+Work is cli.Cli {
+  cards as "CARD", listed as "--listed NAME", drives as "-d --drive FOLDER"
+}
+
 Registration is cli.Cli { disk as "--disk NAME", drive as "-d --drive FOLDER" }
 
 fn project_folder() -> Path {
@@ -32,25 +49,36 @@ fn project_folder() -> Path {
     else fail settings.invalid("CARDCLEAR_PROJECT", "it isn't set, and nor is HOME")
 }
 
+fn Work.selection(self, project: Path) -> Selection {
+  Selection {
+    project,
+    cards: @cards.map(card => card.path()),
+    listed: @listed,
+    drives: @drives.map(drive => drive.path()),
+    trusts_register: @trust_register,
+  }
+}
+
 fn run(command: Command) -> Status {
   project = project_folder()
   match command {
     :register(volume, options) =>
       recording.register_volume(project, volume, options.disk, options.drive.path())
     :scan(name, card, options) => recording.scan(project, name, card.path(), options.salvage)
+    :verdict(work) => verdict.give_verdicts(work.selection(project))
   }
 }
 
 fn main() -> u8 {
   command = cli.read<Command>("cardclear") catch e { return cli.report(e) }
   status = run(command) catch e {
-    message = match e {
+    warn(match e {
       Refusal(refusal) => refusal.message
       io.Error(failure) => failure.unquoted()
       settings.Invalid(invalid) => "{invalid}"
-    }
+    })
 
-    return io.report(Status.refused.exit_code, "cardclear: {system.unquoted_line(message)}")
+    Status.refused
   }
 
   status.exit_code

@@ -119,3 +119,74 @@ test "a card isn't labeled as a volume" with scenarios {
     }
   })
 }
+
+fn copy_b_by_hand(folder: Str) {
+  write_file("{folder}/renamed.mp4", "wedding ends")
+  write_file("{folder}/INDEX.XML", "index")
+}
+
+const b_cleared = "A002 in b: CLEARED, safe to reuse. 2 files, 17 B, verified on two disks.\n"
+
+test "copies count by their contents, and only on different disks" with scenarios {
+  with_drives(() => {
+    _ = output_of("scan A002 b")
+    for folder in ["x/old", "x2/old", "y/.Trashes", "y/$RECYCLE.BIN", "y/mounted"] {
+      copy_b_by_hand(folder)
+    }
+
+    main_host().edit_disk(disk => {
+      disk.folders["y/mounted"] = true
+      disk.mount("y/mounted")
+    })
+
+    write_file("y/CLIP/C0001.MP4", "market scene")
+    expect run_command("verdict b -d x -d x2 -d y") == CommandResult {
+      exit_code: 1,
+      stdout: """
+        A002 in b: KEEP, do not reuse. Unprotected: 2 files, 17 B.
+          CLIP/C0001.MP4: only on disk lacie
+          INDEX.XML: only on disk lacie
+
+        """,
+    }
+
+    copy_b_by_hand("y/old")
+    expect output_of("verdict b -d x -d y") == b_cleared
+  })
+}
+
+test "a listing alone never clears a card" with scenarios {
+  with_drives(() => {
+    _ = output_of("scan A002 b")
+    for folder in ["x", "y"] { copy_b_by_hand(folder) }
+    listed = run_command(each("verdict -d x -d y", "verdict --listed a002 -d x -d y"))
+    expect listed.exit_code == 3 and listed.stdout.starts_with("A002: PROTECTED AS LISTED")
+
+    path = each("CLIP/C0001.MP4", "CLIP/C0002.MP4")
+    write_file("b/{path}", "palace scene")
+    reused = run_command("verdict b -d x -d y")
+    expect reused.exit_code == 1 and reused.stdout.ends_with("  {path}: no verified copy\n")
+  })
+}
+
+test "a drive that's unplugged, on a card or not what the register says is refused" with scenarios {
+  with_drives(() => {
+    main_host().edit_disk(
+      disk => for folder in ["bare", "x/inner", "x/other", "b/backup"] {
+        disk.folders[folder] = true
+      }
+    )
+
+    expect_refusal("verdict b -d x -d bare", "Is its drive plugged in?")
+    expect_refusal("CARDCLEAR_PROJECT=other verdict b -d x", "isn't in this project's register")
+    for at, folder in ["x/inner", "x/other", "b/backup"] {
+      _ = output_of("register V{at} --disk disk{at} -d {folder}")
+    }
+
+    expect_refusal("verdict b -d x -d x", "overlap")
+    expect_refusal("verdict b -d x -d x/inner", "overlap")
+    expect_refusal("verdict b -d b/backup --trust-register", "overlap")
+    expect_refusal("verdict b/CLIP -d b/backup", "same file system as the card")
+    expect_refusal("verdict b -d x/inner -d x/other", "same file system as volume V0")
+  })
+}

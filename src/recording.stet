@@ -2,7 +2,7 @@
 import io
 import ./card { Card }
 import ./catalog { Listing }
-import ./drive
+import ./label { give_label }
 import ./names { Name }
 import ./project { change_catalog, change_register, load_catalog, load_register }
 import ./refusal { Refusal }
@@ -44,7 +44,7 @@ pub fn scan(project: Path, name: Name, folder: Path, salvage: Bool) -> Status {
 }
 
 pub fn register_volume(project: Path, name: Name, disk: Name, folder: Path) -> Status {
-  id = drive.label(io.Folder.open_to_edit(folder), load_catalog(project).listings)
+  id = give_label(io.Folder.open_to_edit(folder), load_catalog(project).listings)
   change_register(project, volumes => volumes.enter(Volume { id, name, disk }))
   for volume in load_register(project).volumes {
     say("Volume {volume.name} is on disk {volume.disk}.")

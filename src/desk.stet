@@ -1,0 +1,87 @@
+// The cards and drives that a command was given.
+import io
+import ./card { Card }
+import ./catalog { Catalog, Listing }
+import ./drive { Drive }
+import ./label { read_label }
+import ./names { Name, is_same_name }
+import ./project { load_catalog, load_register }
+import ./refusal { Refusal }
+
+pub data Selection {
+  project: Path,
+  cards: List<Path>,
+  listed: List<Name>,
+  drives: List<Path>,
+  trusts_register: Bool,
+}
+
+// `absent` has the cards that were chosen by their listings, and aren't in a reader.
+pub data Desk { catalog: Catalog, cards: List<Card>, absent: List<Listing>, drives: List<Drive> }
+
+pub fn Desk.open(selection: Selection, open_drive: fn(Path) -> io.Folder fails io.Error) -> Desk {
+  refuse_overlaps(selection)
+  catalog = load_catalog(selection.project)
+  register = load_register(selection.project)
+  absent = absent_listings(selection, catalog)
+  var cards = List<Card>(), drives = List<Drive>()
+  for path in selection.cards { cards.push(Card.open(path)) }
+  for path in selection.drives {
+    folder = open_drive(path)
+    id = read_label(folder)
+      else fail Refusal("{path} isn't a registered volume. Is its drive plugged in?")
+    volume = register.find(id) else fail Refusal("{path} isn't in this project's register")
+    drives.push(Drive(volume, folder))
+  }
+
+  if not selection.trusts_register { refuse_shared_devices(cards, drives) }
+  Desk { catalog, cards, absent, drives }
+}
+
+fn absent_listings(selection: Selection, catalog: Catalog) -> List<Listing> {
+  if selection.cards.is_empty() and selection.listed.is_empty() {
+    if catalog.listings.is_empty() { fail Refusal("no card has been scanned yet") }
+    return catalog.listings
+  }
+
+  var listings = List<Listing>()
+  for name in selection.listed {
+    listings.push(catalog.named(name) else fail Refusal("no card is listed as {name}"))
+  }
+
+  listings
+}
+
+fn refuse_overlaps(selection: Selection) {
+  for at, drive in selection.drives {
+    for other in selection.cards + selection.drives[..at] {
+      if io.is_within(drive, other) or io.is_within(other, drive) {
+        fail Refusal(
+          "{drive} and {other} overlap. A drive has to be apart from the cards and the other drives"
+        )
+      }
+    }
+  }
+}
+
+// The system can't say that two volumes are on different disks, but it can say that they're not.
+fn refuse_shared_devices(cards: [Card], drives: [Drive]) {
+  for at, drive in drives {
+    if cards.first_where(card => card.device == drive.device) is some(card) {
+      fail shared_device(drive, "the card in {card.location()}")
+    }
+
+    for other in drives[..at] {
+      if other.device == drive.device and not is_same_name(other.volume.disk, drive.volume.disk) {
+        fail shared_device(drive, "volume {other.volume.name}")
+      }
+    }
+  }
+}
+
+fn shared_device(drive: Drive, other: Str) -> Refusal {
+  Refusal(
+    "volume {drive.volume.name} is on the same file system as {other}. "
+      + "If they really are on different disks, add --trust-register"
+  )
+}
