@@ -1,7 +1,7 @@
 // Reads cards. Nothing here can change one.
 import io
 import system { FileTime }
-import ./content { Content, read_content }
+import ./content { Content, Stamp, read_content }
 
 // `path` starts at the top of the card.
 pub data CardFile { path: Text, modified: FileTime, content: Content }
@@ -10,7 +10,7 @@ pub data CardFile { path: Text, modified: FileTime, content: Content }
 pub data Obstacle { path: Text, reason: Text }
 
 // What's on a card, going by its folders alone.
-pub data Outline { files: Map<Text, io.Stat> = Map(), obstacles: List<Obstacle> = [] }
+pub data Outline { files: Map<Text, Stamp> = Map(), obstacles: List<Obstacle> = [] }
 
 // What's on a card, with every byte read. The files are sorted by path.
 pub data Reading { files: List<CardFile>, obstacles: List<Obstacle> = [] }
@@ -35,7 +35,7 @@ pub fn Card.outline(self) -> Outline {
     {
       stat = @folder.stat(path) else fail @folder.error(path, :missing)
       match stat.kind {
-        :file => outline.files[path] = stat
+        :file => outline.files[path] = Stamp.of(stat)
         :folder => for name in reverse @folder.list_names(path) {
           pending.push(if path.is_empty() { name } else { "{path}/{name}" })
         }
@@ -52,13 +52,13 @@ pub fn Card.outline(self) -> Outline {
 pub fn Card.read(self) -> Reading {
   before = @outline()
   var reading = Reading { files: [], obstacles: before.obstacles }
-  for path, stat in before.files {
+  for path, stamp in before.files {
     content = read_content(@open_file(path)) catch e {
       reading.obstacles.push(Obstacle { path, reason: "{e.reason}" })
       continue
     }
 
-    reading.files.push(CardFile { path, modified: stat.modified, content })
+    reading.files.push(CardFile { path, modified: stamp.modified, content })
   }
 
   if @outline() != before {

@@ -2,6 +2,7 @@
 import codec
 import io
 import sha256
+import system { FileTime }
 
 const head_bytes = 1 << 16
 
@@ -11,6 +12,12 @@ pub type Digest = Text where it.size == 64, it.bytes.all(digit => digit is '0'..
 // `head` covers just the first 64 KiB. Cameras cut long takes into files of one size, and it rules
 // most of those out without reading them whole.
 pub data Content { size: Size, head: Digest, sha256: Digest }
+
+// Shows that a file has changed, but never that two files match. It leaves out the inode, which on
+// FAT and exFAT can change while the file doesn't.
+pub data Stamp { size: Int, modified: FileTime }
+
+pub fn Stamp.of(stat: io.Stat) -> Stamp { Stamp { size: stat.size, modified: stat.modified } }
 
 pub fn digest_of(bytes: [u8]) -> Digest { codec.hex(sha256.sha256(bytes)) }
 

@@ -53,8 +53,9 @@ fn absent_listings(selection: Selection, catalog: Catalog) -> List<Listing> {
 }
 
 fn refuse_overlaps(selection: Selection) {
+  folders = selection.cards + selection.drives
   for at, drive in selection.drives {
-    for other in selection.cards + selection.drives[..at] {
+    for other in folders[..selection.cards.size + at] {
       if io.is_within(drive, other) or io.is_within(other, drive) {
         fail Refusal(
           "{drive} and {other} overlap. A drive has to be apart from the cards and the other drives"

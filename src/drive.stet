@@ -1,15 +1,15 @@
 // A connected volume, and the copies that have been verified on it during this run. Nothing is
 // remembered from earlier runs, so there's no record to disagree with the drive after a power cut.
 import io
-import ./content { Content, read_content, read_head }
+import ./content { Content, Stamp, read_content, read_head }
 import ./register { Volume }
 import ./report { warn }
 
 // The program changes nothing on a volume outside this folder, apart from writing its label.
 pub const own_folder = "cardclear"
 
-// `stat` is from just before the file was read.
-data VerifiedCopy { path: Text, stat: io.Stat }
+// `stamp` is from just before the file was read.
+data VerifiedCopy { path: Text, stamp: Stamp }
 
 pub type Drive {
   pub readonly volume: Volume,
@@ -41,7 +41,8 @@ pub fn Drive.survey(edit self, wanted: [Content]) {
       file = @folder.open(entry.name)
       if heads.has(read_head(file)) {
         content = read_content(file)
-        @copies.get_or_insert(content, []).push(VerifiedCopy { path: entry.name, stat: entry.stat })
+        @copies.get_or_insert(content, [])
+          .push(VerifiedCopy { path: entry.name, stamp: Stamp.of(entry.stat) })
       }
     } catch e {
       warn(e.unquoted())
@@ -78,7 +79,7 @@ fn is_unchanged(folder: io.Folder, found: VerifiedCopy) -> Bool {
     return false
   }
 
-  stat == found.stat
+  stat is some(now) and Stamp.of(now) == found.stamp
 }
 
 fn with_folders_above(path: Str) -> List<Text> {
