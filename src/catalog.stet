@@ -3,11 +3,12 @@ import json { Json }
 import ./card { CardFile }
 import ./names { Name, is_same_name }
 import ./refusal { Refusal }
+import ./spans { Spans }
 
 // What a card held when it was scanned. It never changes, so a reused card gets a new one.
 pub data Listing { name: Name, files: List<CardFile> }
 
-pub type Catalog { pub readonly listings: List<Listing> = [] }
+pub type Catalog { pub readonly listings: List<Listing> = [], pub spans: Spans = Spans.new() }
 
 pub Catalog is Json { is_saved = true }
 
@@ -32,4 +33,10 @@ pub fn Catalog.add(edit self, take listing: Listing) {
   }
 
   @listings.push(listing)
+}
+
+// This is false only if the saved catalog has been damaged or edited.
+pub fn Catalog.lists_every_piece(self) -> Bool {
+  listed = Set.of(@listings.flat_map(listing => listing.files.map(file => file.content)))
+  @spans.takes.all(pieces => pieces.size > 1 and pieces.all(piece => listed.has(piece)))
 }

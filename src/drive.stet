@@ -2,11 +2,9 @@
 // remembered from earlier runs, so there's no record to disagree with the drive after a power cut.
 import io
 import ./content { Content, Stamp, read_content, read_head }
+import ./layout { own_folder }
 import ./register { Volume }
 import ./report { warn }
-
-// The program changes nothing on a volume outside this folder, apart from writing its label.
-pub const own_folder = "cardclear"
 
 // `stamp` is from just before the file was read.
 data VerifiedCopy { path: Text, stamp: Stamp }

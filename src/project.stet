@@ -5,7 +5,14 @@ import ./catalog { Catalog }
 import ./refusal { Refusal }
 import ./register { Register }
 
-pub fn load_catalog(project: Path) -> Catalog { load("{project}/cards.json", Catalog.new()) }
+pub fn load_catalog(project: Path) -> Catalog {
+  catalog = load("{project}/cards.json", Catalog.new())
+  if not catalog.lists_every_piece() {
+    fail Refusal("{project}/cards.json is damaged: a take has a piece that's on no card")
+  }
+
+  catalog
+}
 
 pub fn change_catalog(project: Path, change: fn(edit Catalog) fails Refusal) {
   update(project, "{project}/cards.json", Catalog.new(), change)
