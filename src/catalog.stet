@@ -1,6 +1,7 @@
 // The listings of all the cards that have been scanned.
 import json { Json }
 import ./card { CardFile }
+import ./content { Content }
 import ./names { Name, is_same_name }
 import ./refusal { Refusal }
 import ./spans { Spans }
@@ -25,6 +26,18 @@ pub fn Catalog.listing_of(self, files: [CardFile]) -> read Listing? {
       listing.files[at].path == files[at].path and listing.files[at].content == files[at].content
     }
   })
+}
+
+// Finds the file that the editor calls CARD:PATH. The end of the path will do, if only one fits.
+pub fn Catalog.find_clip(self, clip: Str) -> Content {
+  (name, some(path)) = clip.cut(':') else fail Refusal("write {clip} as CARD:FILE")
+  listing = @named(name) else fail Refusal("no card is listed as {name}")
+  if listing.files.first_where(file => file.path == path) is some(exact) { return exact.content }
+  match listing.files.filter(file => file.path.ends_with("/{path}")) {
+    [] => fail Refusal("{name} has no file {path}")
+    [only] => only.content
+    else => fail Refusal("{name} has several files called {path}, so give its folder too")
+  }
 }
 
 pub fn Catalog.add(edit self, take listing: Listing) {

@@ -8,6 +8,7 @@ import ./recording
 import ./refusal { Refusal }
 import ./report { warn }
 import ./status { Status }
+import ./takes
 import ./verdict
 
 // Copies camera cards onto two physical disks, and says which cards are safe to reuse.
@@ -15,6 +16,9 @@ import ./verdict
 type Command =
   | register(volume: Name, Registration)  // say which physical disk a volume is on
   | scan(name: Name, card: cli.File, Scan)  // read a card, and list it under a new name
+  | takes  // show each take and its pieces
+  | join(clips: Clips)  // make one take of these clips, each written as CARD:FILE
+  | split(clip: Text)  // undo a join, so that this clip starts a take
   | verdict(Work)  // check the copies, and say which cards are safe to reuse
 
 data Registration {
@@ -26,6 +30,7 @@ data Scan {
   salvage: Bool,  // list what can be read of a damaged card
 }
 
+type Clips = List<Text> where it.size >= 2
 type Drives = List<cli.File> where it.size > 0
 
 data Work {
@@ -65,6 +70,9 @@ fn run(command: Command) -> Status {
     :register(volume, options) =>
       recording.register_volume(project, volume, options.disk, options.drive.path())
     :scan(name, card, options) => recording.scan(project, name, card.path(), options.salvage)
+    :takes => takes.show(project)
+    :join(clips) => takes.join(project, clips)
+    :split(clip) => takes.split(project, clip)
     :verdict(work) => verdict.give_verdicts(work.selection(project))
   }
 }

@@ -190,3 +190,31 @@ test "a drive that's unplugged, on a card or not what the register says is refus
     expect_refusal("verdict b -d x/inner -d x/other", "same file system as volume V0")
   })
 }
+
+fn scan_both() {
+  _ = output_of("scan A001 a")
+  _ = output_of("scan A002 b")
+}
+
+const join_wedding = "join A001:C0002.MP4 A002:CLIP/C0001.MP4"
+
+test "clips are joined and split by hand" with scenarios {
+  with_cards(() => {
+    scan_both()
+    apart = output_of("takes")
+    for _ in 0..2 { _ = output_of(join_wedding) }
+    expect_refusal("join A001:C0001.MP4 A002:C0001.MP4", "already follows another piece")
+    expect_refusal("join A002:C0001.MP4 A001:C0001.MP4 A001:C0002.MP4", "same take already")
+    expect_refusal("join A001:C0001.MP4 A002:C0009.MP4", "has no file")
+    expect output_of("takes") == """
+      A001:CLIP/C0001.MP4, 12 B
+      A001:CLIP/C0002.MP4, 31 B in 2 pieces
+        1. A001:CLIP/C0002.MP4
+        2. A002:CLIP/C0001.MP4
+
+      """
+
+    _ = output_of("split A002:C0001.MP4")
+    expect output_of("takes") == apart
+  })
+}
