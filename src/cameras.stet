@@ -13,4 +13,55 @@ pub fn split_name(path: Str) -> (Str, Text) {
   (stem, (extension else "").lower_ascii())
 }
 
-pub fn is_footage(path: Str) -> Bool { footage_extensions.has(split_name(path).1) }
+// A Mac leaves a hidden file such as ._C0001.MP4 beside a clip.
+pub fn is_footage(path: Str) -> Bool {
+  footage_extensions.has(split_name(path).1) and not file_name(path).starts_with(".")
+}
+
+// What a file's name says of its place in a take. The first piece is 1.
+pub data PieceNumber { series: Text, piece: Int }
+
+pub fn PieceNumber.follows(self, before: PieceNumber) -> Bool {
+  @piece == before.piece + 1 and @series == before.series
+}
+
+pub fn piece_number(path: Str) -> PieceNumber? {
+  (stem, extension) = split_name(path)
+  if not is_footage(path) or not stem.is_ascii() { return none }
+  match extension {
+    "r3d" => red_number(stem)
+    "mp4" => gopro_number(stem)
+    "mxf" => canon_number(stem)
+    else => none
+  }
+}
+
+// A001_C002_0107AB_001, A001_C002_0107AB_002
+fn red_number(stem: Str) -> PieceNumber? {
+  (clip, some(digits)) = stem.cut_last('_') else return none
+  if digits.size != 3 { return none }
+  PieceNumber { series: "RED {clip}", piece: try number_in(digits) }
+}
+
+// GX010123, GX020123. Older cameras write GOPR0123, GP010123.
+fn gopro_number(stem: Str) -> PieceNumber? {
+  if stem.size != 8 { return none }
+  clip = try number_in(stem[4..])
+  if stem.starts_with("GOPR") { return PieceNumber { series: "GoPro GP {clip}", piece: 1 } }
+  series = "GoPro {stem[..2]} {clip}"
+  chapter = try number_in(stem[2..4])
+  match stem[..2] {
+    "GH" | "GX" => PieceNumber { series, piece: chapter }
+    "GP" => PieceNumber { series, piece: chapter + 1 }
+    else => none
+  }
+}
+
+// AA001201, AA001202
+fn canon_number(stem: Str) -> PieceNumber? {
+  if stem.size != 8 or not stem[..2].bytes.all(byte => byte.is_letter()) { return none }
+  clip = try number_in(stem[2..6])
+  PieceNumber { series: "Canon {stem[..2]} {clip}", piece: try number_in(stem[6..]) }
+}
+
+fn number_in(digits: Str) -> Int? { Int(try digits.parse_digits(10)) }

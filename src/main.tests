@@ -218,3 +218,14 @@ test "clips are joined and split by hand" with scenarios {
     expect output_of("takes") == apart
   })
 }
+
+test "a scan joins the pieces that the camera numbered" with scenarios {
+  with_cards(() => {
+    write_file("c/GX010001.MP4", "okada")
+    write_file("d/GX020001.MP4", "ride")
+    _ = output_of("scan G2 d")
+    expect output_of("takes").contains("starts at piece 2")
+    expect output_of("scan G1 c").ends_with("  G1:GX010001.MP4 continues in G2:GX020001.MP4.\n")
+    expect output_of("takes").starts_with("G1:GX010001.MP4, 9 B in 2 pieces")
+  })
+}

@@ -8,6 +8,7 @@ import ./project { change_catalog, change_register, load_catalog, load_register 
 import ./refusal { Refusal }
 import ./register { Volume }
 import ./report { amount_text, say, say_obstacles }
+import ./seams { Finding, join_newest_card }
 import ./status { Status }
 
 pub fn scan(project: Path, name: Name, folder: Path, salvage: Bool) -> Status {
@@ -27,10 +28,13 @@ pub fn scan(project: Path, name: Name, folder: Path, salvage: Bool) -> Status {
     fail Refusal("the card wasn't listed. Try again, or add --salvage to list what can be read")
   }
 
-  var known_as: Name? = none
+  var known_as: Name? = none, findings = List<Finding>()
   change_catalog(project, catalog => {
     known_as = catalog.listing_of(reading.files)?.name
-    if known_as is none { catalog.add(Listing { name, files: reading.files }) }
+    if known_as is none {
+      catalog.add(Listing { name, files: reading.files })
+      findings = join_newest_card(edit catalog)
+    }
   })
 
   if known_as is some(known) {
@@ -40,7 +44,18 @@ pub fn scan(project: Path, name: Name, folder: Path, salvage: Bool) -> Status {
   }
 
   say_obstacles(reading.obstacles)
+  for finding in findings { say_finding(finding) }
   if reading.obstacles.is_empty() { :done } else { :unfinished }
+}
+
+fn say_finding(finding: Finding) {
+  if finding.is_joined {
+    say("  {finding.before} continues in {finding.after}.")
+  } else {
+    say(
+      "  {finding.before} may continue in {finding.after}, but another clip fits too. Watch them, and use join or split."
+    )
+  }
 }
 
 pub fn register_volume(project: Path, name: Name, disk: Name, folder: Path) -> Status {

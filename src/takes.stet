@@ -1,4 +1,5 @@
 // The commands that show and correct takes.
+import ./cameras { piece_number }
 import ./layout { lay_out }
 import ./project { change_catalog, load_catalog }
 import ./refusal { Refusal }
@@ -9,12 +10,16 @@ pub fn show(project: Path) -> Status {
   for bundle in lay_out(load_catalog(project)) {
     size = size_text(bundle.items.sum(item => item.content.size))
     match bundle.kind {
-      :sidecar => {}
+      :sidecar => continue
       :clip => say("{bundle.items[0].title()}, {size}")
       :spanned_take => {
         say("{bundle.items[0].title()}, {size} in {bundle.items.size} pieces")
         for at, item in bundle.items { say("  {at + 1}. {item.title()}") }
       }
+    }
+
+    if piece_number(bundle.items[0].path) is some(number) and number.piece > 1 {
+      say("  By its name it starts at piece {number.piece}. The piece before hasn't been joined.")
     }
   }
 
