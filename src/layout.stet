@@ -21,6 +21,8 @@ pub type BundleKind =
 // Files that have to be on the same volume.
 pub data Bundle { kind: BundleKind, items: List<Item> }
 
+pub fn Bundle.size(self) -> Int { @items.sum(item => item.content.size) }
+
 pub fn lay_out(catalog: Catalog) -> List<Bundle> {
   spanned = Set.of(catalog.spans.takes.flat_map(pieces => pieces))
   var bundles = List<Bundle>(), footage = Map<Content, Item>()

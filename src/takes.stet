@@ -8,7 +8,7 @@ import ./status { Status }
 
 pub fn show(project: Path) -> Status {
   for bundle in lay_out(load_catalog(project)) {
-    size = size_text(bundle.items.sum(item => item.content.size))
+    size = size_text(bundle.size())
     match bundle.kind {
       :sidecar => continue
       :clip => say("{bundle.items[0].title()}, {size}")

@@ -1,0 +1,101 @@
+// Chooses the volumes that each bundle goes on.
+import ./content { Content }
+import ./layout { Bundle, BundleKind, Item, own_folder, takes_folder }
+import ./names { is_same_name }
+
+// A connected volume. `copies` has the paths of its verified copies, and `started` the bytes that
+// an interrupted transfer has already saved.
+pub data Target {
+  disk: Text,
+  free: Int,
+  copies: Map<Content, List<Text>> = Map(),
+  started: Map<Content, Size> = Map(),
+}
+
+pub type Action = transfer(bytes: Int) | move(from: Text)
+
+// Returns what it takes for this volume to hold the item, or none if it does already.
+pub fn Target.action_for(self, item: Item, kind: BundleKind) -> Action? {
+  transfer = Action.transfer(item.content.size - (@started.get(item.content) else 0))
+  paths = @copies.get(item.content) else return transfer
+  if paths.has(item.home) { return none }
+
+  // A copy that the editor made is never moved, since an edit may link to it.
+  match kind {
+    :sidecar => transfer
+    :clip => move_within(takes_folder, paths)
+    :spanned_take => move_within(own_folder, paths) else transfer
+  }
+}
+
+fn move_within(folder: Str, paths: [Text]) -> Action? {
+  Action.move(try paths.first_where(path => path.starts_with("{folder}/")))
+}
+
+fn Target.cost_of(self, bundle: Bundle) -> Int {
+  bundle.items.sum(item => if @action_for(item, bundle.kind) is some(:transfer(bytes)) {
+    bytes
+  } else {
+    0
+  })
+}
+
+// How many bytes a volume would have to take, and how many it has left.
+data Offer { target: Size, disk: Text, cost: Int, room: Int }
+
+// Takes the first offer that has room, and the next that has room on another disk.
+fn choose(offers: [Offer]) -> List<Offer> {
+  claim every offer in result { offers.has(offer) and offer.cost <= offer.room }
+  claim result.size <= 2
+  claim if result.size == 2 { not is_same_name(result[0].disk, result[1].disk) }
+
+  // It settles for fewer only if no two disks have room.
+  claim every a in offers {
+    every b in offers {
+      if a.cost <= a.room and b.cost <= b.room and not is_same_name(a.disk, b.disk) {
+        result.size == 2
+      }
+    }
+  }
+
+  first = offers.first_where(offer => offer.cost <= offer.room) else return []
+  second = offers.first_where(
+    offer => offer.cost <= offer.room and not is_same_name(offer.disk, first.disk)
+  ) else return [first]
+  [first, second]
+}
+
+// Bundles and targets are known by their positions. `room` is what each target has left, and
+// `chosen` has the targets of each bundle that's been placed.
+pub type Placement { room: List<Int>, pub readonly chosen: Map<Size, List<Size>> = Map() }
+
+pub fn Placement.new(targets: [Target]) -> Placement {
+  Placement { room: targets.map(target => target.free) }
+}
+
+// Places one card's bundles, and returns whether each got two disks.
+pub fn Placement.place(edit self, card: [Size], bundles: [Bundle], targets: [Target]) -> Bool {
+  unplaced = card.filter(at => not @chosen.has(at))
+
+  // A card is easier to import if it's all in one place, so two volumes that can take it come
+  // first.
+  whole = @offers(targets, target => unplaced.sum(at => target.cost_of(bundles[at])))
+  preferred = choose(whole.sorted_by(offer => (offer.cost, -offer.room))).map(offer => offer.target)
+
+  // Failing that, the largest bundles go first, each where it fits most tightly.
+  for at in unplaced.sorted_by(at => -bundles[at].size()) {
+    offers = @offers(targets, target => target.cost_of(bundles[at]))
+    taken =
+      choose(offers.sorted_by(offer => (offer.cost, not preferred.has(offer.target), offer.room)))
+    for offer in taken { @room[offer.target] -= offer.cost }
+    @chosen[at] = taken.map(offer => offer.target)
+  }
+
+  card.all(at => @chosen.get(at)?.size == 2)
+}
+
+fn Placement.offers(self, targets: [Target], cost: fn(Target) -> Int) -> List<Offer> {
+  List.filled_by(targets.size, at => {
+    Offer { target: at, disk: targets[at].disk, cost: cost(targets[at]), room: @room[at] }
+  })
+}
