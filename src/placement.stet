@@ -32,12 +32,12 @@ fn move_within(folder: Str, paths: [Text]) -> Action? {
   Action.move(try paths.first_where(path => path.starts_with("{folder}/")))
 }
 
+pub fn Target.bytes_for(self, item: Item, kind: BundleKind) -> Int {
+  if @action_for(item, kind) is some(:transfer(bytes)) { bytes } else { 0 }
+}
+
 fn Target.cost_of(self, bundle: Bundle) -> Int {
-  bundle.items.sum(item => if @action_for(item, bundle.kind) is some(:transfer(bytes)) {
-    bytes
-  } else {
-    0
-  })
+  bundle.items.sum(item => @bytes_for(item, bundle.kind))
 }
 
 // How many bytes a volume would have to take, and how many it has left.

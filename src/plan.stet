@@ -1,0 +1,120 @@
+// Puts the transfers in the order that frees cards soonest.
+import ./catalog { Listing }
+import ./content { Content }
+import ./layout { Bundle, Item }
+import ./names { is_same_name }
+import ./placement { Action, Placement, Target }
+
+// A card to be protected. `bundles` has the positions of those that its files are in.
+pub data Job { name: Text, is_in_reader: Bool, contents: Set<Content>, bundles: List<Size> }
+
+pub data Step { action: Action, item: Item, target: Size }
+
+// The steps that come before one card's verdict.
+pub data Stage { job: Size, has_room: Bool, steps: List<Step> = [] }
+
+// `gathering` brings in the pieces of these cards' takes that came from other cards. It holds up no
+// card, so it's done last. `waiting` has what's neither on a card in a reader nor on a drive.
+pub data Plan { stages: List<Stage>, gathering: List<Step>, waiting: List<Item> }
+
+// The first `in_readers` of the listings are those of cards in readers.
+pub fn jobs_for(listings: [Listing], in_readers: Size, bundles: [Bundle]) -> List<Job> {
+  var footage = Map<Content, Size>(), sidecars = Map<Text, List<Size>>()
+  for at, bundle in bundles {
+    for item in bundle.items {
+      match bundle.kind {
+        :sidecar => sidecars.get_or_insert(item.card, []).push(at)
+        :clip | :spanned_take => footage[item.content] = at
+      }
+    }
+  }
+
+  List.filled_by(listings.size, at => {
+    listing = listings[at]
+    contents = listing.files.map(file => file.content)
+    var own = Set.of(contents.filter_map(content => footage.get(content)))
+    if sidecars.get(listing.name) is some(more) { own.extend(more) }
+    Job {
+      name: listing.name,
+      is_in_reader: at < in_readers,
+      contents: Set.of(contents),
+      bundles: own.keys(),
+    }
+  })
+}
+
+pub fn make_plan(jobs: [Job], bundles: [Bundle], targets: [Target]) -> Plan {
+  var placement = Placement(targets)
+  var plan = Plan {
+    stages: place_in_order(edit placement, jobs, bundles, targets),
+    gathering: [],
+    waiting: [],
+  }
+
+  var first_stage = Map<Content, Size>(), at_hand = Set<Content>()
+  for at, stage in reverse plan.stages {
+    job = jobs[stage.job]
+    for content in job.contents { first_stage[content] = at }
+    if job.is_in_reader { at_hand.add_all(job.contents) }
+  }
+
+  for at in placement.chosen.keys().sorted() {
+    chosen = placement.chosen.get(at) else panic("it's one of the keys")
+    for item in bundles[at].items {
+      if not at_hand.has(item.content)
+          and not targets.any(target => target.copies.has(item.content)) {
+        plan.waiting.push(item)
+        continue
+      }
+
+      for target in chosen {
+        action = targets[target].action_for(item, bundles[at].kind) else continue
+        step = Step { action, item: copy item, target }
+        match first_stage.get(item.content) {
+          some(stage) => plan.stages[stage].steps.push(step)
+          none => plan.gathering.push(step)
+        }
+      }
+    }
+  }
+
+  plan
+}
+
+// The card with the least left to copy goes first. One that won't fit goes after those that will,
+// so that it can't use up their room, and one that's not in a reader goes last.
+fn place_in_order(
+  edit placement: Placement,
+  jobs: [Job],
+  bundles: [Bundle],
+  targets: [Target],
+) -> List<Stage> {
+  ranks = jobs.map(job => (not job.is_in_reader, bytes_left(job, bundles, targets)))
+  var stages = List<Stage>(), put_off = List<Size>()
+  for job in List.filled_by(jobs.size, at => Size(at)).sorted_by(at => ranks[at]) {
+    var trial = placement
+    if jobs[job].is_in_reader and trial.place(jobs[job].bundles, bundles, targets) {
+      placement = trial
+      stages.push(Stage { job, has_room: true })
+    } else {
+      put_off.push(job)
+    }
+  }
+
+  for job in put_off {
+    stages.push(Stage { job, has_room: placement.place(jobs[job].bundles, bundles, targets) })
+  }
+
+  stages
+}
+
+// The fewest bytes that would put each of this card's files on two disks.
+fn bytes_left(job: Job, bundles: [Bundle], targets: [Target]) -> Int {
+  job.bundles.sum(at => bundles[at].items.sum(item => {
+    if not job.contents.has(item.content) { return 0 }
+    costs =
+      targets.map(target => (target.bytes_for(item, bundles[at].kind), target.disk[..])).sorted()
+    (least, disk) = costs.first() else return 0
+    least + (costs.first_where(cost => not is_same_name(cost.1, disk))?.0 else 0)
+  }))
+}
