@@ -1,13 +1,19 @@
 // The listings of all the cards that have been scanned.
 import json { Json }
-import ./card { CardFile }
-import ./content { Content }
+import ./card { CardFile, Outline }
+import ./content { Content, Stamp }
 import ./names { Name, is_same_name }
 import ./refusal { Refusal }
 import ./spans { Spans }
 
 // What a card held when it was scanned. It never changes, so a reused card gets a new one.
 pub data Listing { name: Name, files: List<CardFile> }
+
+pub fn Listing.looks_like(self, card: Outline) -> Bool {
+  @files.size == card.files.size and @files.all(file => {
+    card.files.get(file.path) == Stamp { size: file.content.size, modified: file.modified }
+  })
+}
 
 pub type Catalog { pub readonly listings: List<Listing> = [], pub spans: Spans = Spans.new() }
 

@@ -2,8 +2,10 @@
 import io
 import ./card { Card }
 import ./catalog { Catalog, Listing }
+import ./content { Content }
 import ./drive { Drive }
 import ./label { read_label }
+import ./layout { Bundle, lay_out }
 import ./names { Name, is_same_name }
 import ./project { load_catalog, load_register }
 import ./refusal { Refusal }
@@ -17,7 +19,13 @@ pub data Selection {
 }
 
 // `absent` has the cards that were chosen by their listings, and aren't in a reader.
-pub data Desk { catalog: Catalog, cards: List<Card>, absent: List<Listing>, drives: List<Drive> }
+pub data Desk {
+  catalog: Catalog,
+  bundles: List<Bundle>,
+  cards: List<Card>,
+  absent: List<Listing>,
+  drives: List<Drive>,
+}
 
 pub fn Desk.open(selection: Selection, open_drive: fn(Path) -> io.Folder fails io.Error) -> Desk {
   refuse_overlaps(selection)
@@ -35,7 +43,21 @@ pub fn Desk.open(selection: Selection, open_drive: fn(Path) -> io.Folder fails i
   }
 
   if not selection.trusts_register { refuse_shared_devices(cards, drives) }
-  Desk { catalog, cards, absent, drives }
+  Desk { catalog, bundles: lay_out(catalog), cards, absent, drives }
+}
+
+// Finds and verifies the copies of these contents. Other footage's homes are passed over, so that
+// checking a card doesn't mean opening every frame that has been shot.
+pub fn Desk.survey(edit self, wanted: [Content]) {
+  contents = Set.of(wanted)
+  var other_homes = Set<Text>()
+  for bundle in @bundles {
+    for item in bundle.items {
+      if not contents.has(item.content) { other_homes.add(item.home) }
+    }
+  }
+
+  for edit drive in @drives { drive.survey(wanted, other_homes) }
 }
 
 fn absent_listings(selection: Selection, catalog: Catalog) -> List<Listing> {

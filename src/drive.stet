@@ -1,6 +1,7 @@
 // A connected volume, and the copies that have been verified on it during this run. Nothing is
 // remembered from earlier runs, so there's no record to disagree with the drive after a power cut.
 import io
+import system { Disk }
 import ./content { Content, Stamp, read_content, read_head }
 import ./layout { own_folder }
 import ./register { Volume }
@@ -21,20 +22,27 @@ pub fn Drive.new(volume: Volume, take folder: io.Folder) -> Drive {
   Drive { volume, folder, device: top.device }
 }
 
+pub fn Drive.free_bytes(self) -> Int {
+  match Disk.free_space(@folder.handle) {
+    :ok(bytes) => bytes
+    :failed(reason) => fail @folder.error("", reason)
+  }
+}
+
 pub fn Drive.paths_of(self, content: Content) -> List<Text> {
   copies = @copies.get(content) else return []
   copies.map(found => found.path)
 }
 
 // Finds and verifies the copies of these contents, whatever they're called and whoever made them.
-pub fn Drive.survey(edit self, wanted: [Content]) {
+pub fn Drive.survey(edit self, wanted: [Content], passed_over: Set<Text>) {
   sizes = Set.of(wanted.map(content => Int(content.size)))
   heads = Set.of(wanted.map(content => content.head))
   entries = @folder.walk(enter: may_hold_copies, on_failure: (_, e) => warn(e.unquoted()))
   for entry in entries {
     // Another disk may be mounted somewhere below this one.
     is_own_file = entry.stat.kind is :file and entry.stat.device == @device
-    if not is_own_file or not sizes.has(entry.stat.size) { continue }
+    if not is_own_file or not sizes.has(entry.stat.size) or passed_over.has(entry.name) { continue }
     {
       file = @folder.open(entry.name)
       if heads.has(read_head(file)) {

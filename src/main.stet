@@ -4,6 +4,7 @@ import io
 import settings
 import ./desk { Selection }
 import ./names { Name }
+import ./preview
 import ./recording
 import ./refusal { Refusal }
 import ./report { warn }
@@ -19,6 +20,7 @@ type Command =
   | takes  // show each take and its pieces
   | join(clips: Clips)  // make one take of these clips, each written as CARD:FILE
   | split(clip: Text)  // undo a join, so that this clip starts a take
+  | plan(Work)  // show what copy would do, and change nothing
   | verdict(Work)  // check the copies, and say which cards are safe to reuse
 
 data Registration {
@@ -73,6 +75,7 @@ fn run(command: Command) -> Status {
     :takes => takes.show(project)
     :join(clips) => takes.join(project, clips)
     :split(clip) => takes.split(project, clip)
+    :plan(work) => preview.show_plan(work.selection(project))
     :verdict(work) => verdict.give_verdicts(work.selection(project))
   }
 }

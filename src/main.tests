@@ -229,3 +229,47 @@ test "a scan joins the pieces that the camera numbered" with scenarios {
     expect output_of("takes").starts_with("G1:GX010001.MP4, 9 B in 2 pieces")
   })
 }
+
+// Drops the fingerprints from the names of folders.
+fn unmarked(text: Str) -> Text {
+  text.split('/')
+    .map(name => if name.cut_last('-') is (stem, some(mark)) and mark.size == 8 {
+      stem
+    } else {
+      name
+    })
+    .join("/")
+}
+
+test "a preview puts the quickest card first, and leaves out what's already copied" with scenarios {
+  with_drives(() => {
+    scan_both()
+    _ = output_of(join_wedding)
+    write_file("x/mine/selects.mp4", "market scene")
+    write_file("y/CLIP/C0001.MP4", "palace scene")
+    expect unmarked(output_of("plan a b -d x -d y")) == """
+      1. A002: 34 B to copy
+        copy A002:INDEX.XML (5 B) to X:cardclear/cards/A002/INDEX.XML
+        copy A002:INDEX.XML (5 B) to Y:cardclear/cards/A002/INDEX.XML
+        copy A002:CLIP/C0001.MP4 (12 B) to X:cardclear/takes/A001-C0002/02_A002_C0001.MP4
+        copy A002:CLIP/C0001.MP4 (12 B) to Y:cardclear/takes/A001-C0002/02_A002_C0001.MP4
+      2. A001: 60 B to copy
+        copy A001:CLIP/C0001.MP4 (12 B) to Y:cardclear/cards/A001/CLIP/C0001.MP4
+        copy A001:INDEX.XML (5 B) to X:cardclear/cards/A001/INDEX.XML
+        copy A001:INDEX.XML (5 B) to Y:cardclear/cards/A001/INDEX.XML
+        copy A001:CLIP/C0002.MP4 (19 B) to X:cardclear/takes/A001-C0002/01_A001_C0002.MP4
+        copy A001:CLIP/C0002.MP4 (19 B) to Y:cardclear/takes/A001-C0002/01_A001_C0002.MP4
+
+      """
+  })
+}
+
+test "a preview says what it lacks" with scenarios {
+  with_drives(() => {
+    expect_refusal("plan a -d x -d y", "scan it first")
+    scan_both()
+    one_disk = run_command("plan a -d x -d x2")
+    expect one_disk.exit_code == 1 and one_disk.stdout.contains("Connect another drive.")
+    expect output_of("plan -d x -d y").contains("Card A002 is needed in a reader, for 2 files")
+  })
+}

@@ -45,40 +45,39 @@ pub fn jobs_for(listings: [Listing], in_readers: Size, bundles: [Bundle]) -> Lis
 
 pub fn make_plan(jobs: [Job], bundles: [Bundle], targets: [Target]) -> Plan {
   var placement = Placement(targets)
-  var plan = Plan {
-    stages: place_in_order(edit placement, jobs, bundles, targets),
-    gathering: [],
-    waiting: [],
-  }
+  var stages = place_in_order(edit placement, jobs, bundles, targets)
 
-  var first_stage = Map<Content, Size>(), at_hand = Set<Content>()
-  for at, stage in reverse plan.stages {
-    job = jobs[stage.job]
-    for content in job.contents { first_stage[content] = at }
-    if job.is_in_reader { at_hand.add_all(job.contents) }
-  }
-
-  for at in placement.chosen.keys().sorted() {
-    chosen = placement.chosen.get(at) else panic("it's one of the keys")
+  // The steps of each bundle that no stage has taken yet.
+  var pending = Map<Size, List<Step>>(), waiting = List<Item>()
+  for at, chosen in placement.chosen {
     for item in bundles[at].items {
-      if not at_hand.has(item.content)
-          and not targets.any(target => target.copies.has(item.content)) {
-        plan.waiting.push(item)
+      if not is_at_hand(item.content, jobs, targets) {
+        waiting.push(item)
         continue
       }
 
-      for target in chosen {
+      for target in chosen.sorted() {
         action = targets[target].action_for(item, bundles[at].kind) else continue
-        step = Step { action, item: copy item, target }
-        match first_stage.get(item.content) {
-          some(stage) => plan.stages[stage].steps.push(step)
-          none => plan.gathering.push(step)
-        }
+        pending.get_or_insert(at, []).push(Step { action, item: copy item, target })
       }
     }
   }
 
-  plan
+  for edit stage in stages {
+    job = jobs[stage.job]
+    for at in job.bundles.sorted() {
+      edit steps = pending.get(at) else continue
+      stage.steps += steps.filter(step => job.contents.has(step.item.content))
+      steps.retain(step => not job.contents.has(step.item.content))
+    }
+  }
+
+  Plan { stages, gathering: pending.values().flat_map(steps => steps), waiting }
+}
+
+fn is_at_hand(content: Content, jobs: [Job], targets: [Target]) -> Bool {
+  targets.any(target => target.copies.has(content))
+    or jobs.any(job => job.is_in_reader and job.contents.has(content))
 }
 
 // The card with the least left to copy goes first. One that won't fit goes after those that will,

@@ -28,8 +28,7 @@ pub fn give_verdicts(selection: Selection) -> Status {
   for card in desk.cards { subjects.push(Subject.of_card(card, desk.catalog)) }
   for listing in desk.absent { subjects.push(Subject.of_listing(listing)) }
 
-  wanted = subjects.flat_map(subject => subject.reading.files.map(file => file.content))
-  for edit drive in desk.drives { drive.survey(wanted) }
+  desk.survey(subjects.flat_map(subject => subject.reading.files.map(file => file.content)))
 
   var status = Status.done
   for subject in subjects {

@@ -1,0 +1,94 @@
+// Works out what a copy would do, and shows it.
+import io
+import ./card { Card }
+import ./catalog { Catalog, Listing }
+import ./content { Content }
+import ./desk { Desk, Selection }
+import ./drive { Drive }
+import ./placement { Target }
+import ./plan { Job, Plan, Step, jobs_for, make_plan }
+import ./refusal { Refusal }
+import ./report { say, size_text }
+import ./status { Status }
+
+// The jobs are the desk's cards, and then its absent ones, in the same order.
+pub fn prepare(edit desk: Desk) -> (List<Job>, Plan) {
+  var listings = List<Listing>()
+  for card in desk.cards { listings.push(recognize(card, desk.catalog)) }
+  jobs = jobs_for(listings + desk.absent, desk.cards.size, desk.bundles)
+
+  involved = Set.of(jobs.flat_map(job => job.bundles)).keys()
+  wanted = involved.flat_map(at => desk.bundles[at].items.map(item => item.content))
+  desk.survey(wanted)
+
+  var targets = List<Target>()
+  for drive in desk.drives { targets.push(target_of(drive, wanted)) }
+  plan = make_plan(jobs, desk.bundles, targets)
+  (jobs, plan)
+}
+
+// Names, sizes and times only suggest which listing to work from, which saves reading the card. If
+// they mislead, its copies fail their check, and its verdict goes by what it really holds.
+fn recognize(card: Card, catalog: Catalog) -> Listing {
+  outline = card.outline()
+  if catalog.listings.filter(listing => listing.looks_like(outline)) is [only] { return only }
+  catalog.listing_of(card.read().files)
+    else fail Refusal("the card in {card.location()} matches no listing, so scan it first")
+}
+
+fn target_of(drive: Drive, wanted: [Content]) -> Target {
+  var target = Target { disk: drive.volume.disk, free: drive.free_bytes() }
+  for content in wanted {
+    paths = drive.paths_of(content)
+    if not paths.is_empty() { target.copies[content] = paths }
+  }
+
+  target
+}
+
+pub fn show_plan(selection: Selection) -> Status {
+  claim never uses files except [files.read]
+
+  var desk = Desk.open(selection, path => io.Folder.open_to_read(path))
+  (jobs, plan) = prepare(edit desk)
+  for at, stage in plan.stages {
+    job = jobs[stage.job]
+    remark = if job.is_in_reader { "" } else { " (not in a reader)" }
+    say("{at + 1}. {job.name}{remark}: {work_text(stage.steps)}")
+    for step in stage.steps { say_step(step, desk.drives) }
+    if not stage.has_room { say("  {no_room}") }
+  }
+
+  if not plan.gathering.is_empty() {
+    say("Then, to put takes together: {work_text(plan.gathering)}")
+  }
+
+  for step in plan.gathering { say_step(step, desk.drives) }
+  say_waiting(plan)
+  if plan.stages.all(stage => stage.has_room) { :done } else { :unfinished }
+}
+
+pub const no_room = "There's no room for all of its takes on two disks. Connect another drive."
+
+fn work_text(steps: [Step]) -> Text {
+  if steps.is_empty() { return "no transfers" }
+  bytes = steps.sum(step => if step.action is :transfer(left) { left } else { 0 })
+  "{size_text(bytes)} to copy"
+}
+
+pub fn say_step(step: Step, drives: [Drive]) {
+  item = step.item
+  place = "{drives[step.target].volume.name}:{item.home}"
+  match step.action {
+    :move(_) => say("  move {item.title()} to {place}")
+    :transfer(bytes) => say("  copy {item.title()} ({size_text(bytes)}) to {place}")
+  }
+}
+
+pub fn say_waiting(plan: Plan) {
+  var counts = Map<Text, Int>()
+  for item in plan.waiting { counts.increment(item.card) }
+  for card, count in counts {
+    say("Card {card} is needed in a reader, for {count.with_noun("file")} that these drives lack.")
+  }
+}
