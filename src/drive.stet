@@ -6,6 +6,7 @@ import ./content { Content, Stamp, read_content, read_head }
 import ./layout { own_folder }
 import ./register { Volume }
 import ./report { warn }
+import ./transfer { partial_folder, with_folders_above }
 
 // `stamp` is from just before the file was read.
 data VerifiedCopy { path: Text, stamp: Stamp }
@@ -59,6 +60,7 @@ pub fn Drive.survey(edit self, wanted: [Content], passed_over: Set<Text>) {
 // A file in the trash is no copy, and systems keep their trash in hidden folders. But a card's own
 // hidden folders are copied like any others.
 fn may_hold_copies(folder: Str) -> Bool {
+  if folder == partial_folder { return false }
   folder.starts_with("{own_folder}/")
     or not folder.split('/').any(name => name.get(0) is some('.' | '$' | '#' | '@'))
 }
@@ -86,13 +88,4 @@ fn is_unchanged(folder: io.Folder, found: VerifiedCopy) -> Bool {
   }
 
   stat is some(now) and Stamp.of(now) == found.stamp
-}
-
-fn with_folders_above(path: Str) -> List<Text> {
-  var paths: List<Text> = ["", path]
-  for at, byte in path.bytes {
-    if byte == '/' { paths.push(path[..at]) }
-  }
-
-  paths
 }

@@ -1,0 +1,94 @@
+// The only code that writes, moves or removes footage. A copy is written in a folder of partial
+// files, and gets its real name only once it has been flushed to the disk and read back.
+import io
+import ./cameras { file_name }
+import ./content { Content, Stamp, read_content }
+import ./layout { own_folder, takes_folder }
+import ./report { warn }
+
+pub const partial_folder = "{own_folder}/partial"
+const aside_folder = "{own_folder}/set-aside"
+const chunk_bytes = 1 << 20
+
+// What was read back isn't what was listed.
+pub data Mismatch {}
+
+fn partial_path(content: Content) -> Text { "{partial_folder}/{content.sha256}" }
+
+pub fn deliver(source: io.File, content: Content, volume: io.Folder, home: Str) -> Stamp {
+  claim before put_in_place(_, _, _) {
+    io.File.sync returned _ and last read_content returned found and found == content
+  }
+
+  claim if succeeds { put_in_place returned _ }
+
+  if source.size() != content.size { fail Mismatch {} }
+  make_folder(volume, partial_folder)
+  discard_partial(volume, content)
+  partial = volume.create_new(partial_path(content), replacing: none)
+  copy_range(source, partial, 0, content.size)
+  partial.sync()
+  partial.close()
+
+  written = volume.open(partial_path(content))
+  stamp = Stamp.of(written.stat())
+  if read_content(written) != content {
+    discard_partial(volume, content)
+    fail Mismatch {}
+  }
+
+  make_folder(volume, folder_of(home))
+  put_in_place(volume, partial_path(content), home)
+  stamp
+}
+
+fn copy_range(source: io.File, partial: io.File, start: Size, end: Size) {
+  for at in start..end by chunk_bytes {
+    chunk = source.read_exact(at, min(chunk_bytes, end - at)) else fail source.error(:changed)
+    partial.write_at(at, chunk)
+  }
+}
+
+pub fn discard_partial(volume: io.Folder, content: Content) {
+  volume.remove(partial_path(content), durable: false)
+}
+
+// The card may have been wiped by now, so every folder on the way is made durable first.
+pub fn move_home(volume: io.Folder, from: Str, home: Str) {
+  make_folder(volume, folder_of(home))
+  volume.sync_all(with_folders_above(folder_of(home)))
+  put_in_place(volume, from, home)
+  if folder_of(folder_of(from)) == takes_folder {
+    _ = volume.remove_folder_if_empty(folder_of(from))
+  }
+}
+
+// A file that's in the way is damaged or has been edited. It may still be of use, so it's kept.
+fn put_in_place(volume: io.Folder, from: Str, home: Str) {
+  if volume.exists(home) {
+    volume.make_folders(aside_folder)
+    var number = 1
+    while volume.exists("{aside_folder}/{number}_{file_name(home)}") { number += 1 }
+    aside = "{aside_folder}/{number}_{file_name(home)}"
+    volume.rename_new(home, aside)
+    warn("{volume.name_of(home)} failed its check, and is now {volume.name_of(aside)}")
+  }
+
+  volume.rename_new(from, home)
+}
+
+// `make_folders` would flush the disk each time.
+fn make_folder(volume: io.Folder, folder: Str) {
+  if not volume.exists(folder) { volume.make_folders(folder) }
+}
+
+fn folder_of(path: Str) -> Str { path.cut_last('/').0 }
+
+pub fn with_folders_above(path: Str) -> List<Text> {
+  var paths: List<Text> = ["", path]
+  for at, byte in path.bytes {
+    if byte == '/' { paths.push(path[..at]) }
+  }
+
+  paths
+}
