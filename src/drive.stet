@@ -3,10 +3,10 @@
 import io
 import system { Disk }
 import ./content { Content, Stamp, read_content, read_head }
-import ./layout { own_folder }
+import ./layout { Item, own_folder }
 import ./register { Volume }
 import ./report { warn }
-import ./transfer { partial_folder, with_folders_above }
+import ./transfer { deliver, partial_folder, with_folders_above }
 
 // `stamp` is from just before the file was read.
 data VerifiedCopy { path: Text, stamp: Stamp }
@@ -63,6 +63,24 @@ fn may_hold_copies(folder: Str) -> Bool {
   if folder == partial_folder { return false }
   folder.starts_with("{own_folder}/")
     or not folder.split('/').any(name => name.get(0) is some('.' | '$' | '#' | '@'))
+}
+
+pub fn Drive.receive(edit self, source: io.File, item: Item) {
+  stamp = deliver(source, item.content, @folder, item.home)
+  @copies.get_or_insert(item.content, []).push(VerifiedCopy { path: item.home, stamp })
+}
+
+pub fn Drive.move_home(edit self, from: Str, item: Item) {
+  transfer.move_home(@folder, from, item.home)
+  edit copies = @copies.get(item.content) else return
+  for edit found in copies {
+    if found.path == from { found.path = item.home }
+  }
+}
+
+pub fn Drive.forget(edit self, content: Content, path: Str) {
+  edit copies = @copies.get(content) else return
+  copies.retain(found => found.path != path)
 }
 
 // Forgets the copies of these contents that have changed or gone since they were read. The others

@@ -2,6 +2,7 @@
 import cli
 import io
 import settings
+import ./copying
 import ./desk { Selection }
 import ./names { Name }
 import ./preview
@@ -21,6 +22,7 @@ type Command =
   | join(clips: Clips)  // make one take of these clips, each written as CARD:FILE
   | split(clip: Text)  // undo a join, so that this clip starts a take
   | plan(Work)  // show what copy would do, and change nothing
+  | offload(Work)  // copy, verify and give verdicts. Run it again to resume
   | verdict(Work)  // check the copies, and say which cards are safe to reuse
 
 data Registration {
@@ -42,7 +44,7 @@ data Work {
   trust_register: Bool,   // believe the register even of folders on one file system
 }
 
-Command is cli.Cli
+Command is cli.Cli { offload as "copy" }
 
 Work is cli.Cli {
   cards as "CARD", listed as "--listed NAME", drives as "-d --drive FOLDER"
@@ -76,6 +78,7 @@ fn run(command: Command) -> Status {
     :join(clips) => takes.join(project, clips)
     :split(clip) => takes.split(project, clip)
     :plan(work) => preview.show_plan(work.selection(project))
+    :offload(work) => copying.copy_cards(work.selection(project))
     :verdict(work) => verdict.give_verdicts(work.selection(project))
   }
 }

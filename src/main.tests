@@ -273,3 +273,82 @@ test "a preview says what it lacks" with scenarios {
     expect output_of("plan -d x -d y").contains("Card A002 is needed in a reader, for 2 files")
   })
 }
+
+// Each file below the folder, as "path = text".
+fn files_in(folder: Str) -> List<Text> {
+  files = main_host().edit_disk(disk => disk.files.filter_map((path, bytes) => {
+    "{unmarked(try path.strip_prefix("{folder}/"))} = {bytes.utf8_lossy()}"
+  }))
+
+  files.sorted()
+}
+
+const copied_cards: List<Text> = [
+  "cards/A001/CLIP/C0001.MP4 = market scene",
+  "cards/A001/INDEX.XML = index",
+  "cards/A002/INDEX.XML = index",
+  "takes/A001-C0002/01_A001_C0002.MP4 = wedding, first half",
+  "takes/A001-C0002/02_A002_C0001.MP4 = wedding ends",
+]
+
+fn expect_all_copied() {
+  for volume in ["x", "y"] { expect files_in("{volume}/cardclear") == copied_cards }
+  for (path, bytes) in two_cards { expect read_file(path)?.bytes == bytes }
+  expect files_in("a").size + files_in("b").size == two_cards.size
+}
+
+test "a copy does what its preview shows, and a second one does nothing" with scenarios {
+  with_drives(() => {
+    scan_both()
+    _ = output_of(join_wedding)
+    preview = output_of("plan a b -d x -d x2 -d y")
+    copied = output_of("copy a b -d x -d x2 -d y")
+    expect copied.lines().filter(line => line.starts_with(" "))
+      == preview.lines().filter(line => line.starts_with(" "))
+    expect copied.lines()[4] == b_cleared.trim()
+    expect_all_copied()
+    expect files_in("x2/cardclear").is_empty()
+    expect output_of("copy a b -d x -d y") == output_of("verdict a b -d x -d y")
+  })
+}
+
+test "a piece whose card has gone is moved in beside the next" with scenarios {
+  with_drives(() => {
+    _ = output_of("scan A001 a")
+    _ = output_of("copy a -d x -d y")
+    _ = output_of("scan A002 b")
+    _ = output_of(join_wedding)
+    expect output_of("copy b -d x -d y")
+      .contains("{b_cleared}Putting takes together:\n  move A001:")
+    expect_all_copied()
+
+    _ = output_of("split A002:C0001.MP4")
+    expect run_command("copy -d x -d y").exit_code == 3
+    expect files_in("x/cardclear/takes").is_empty() and files_in("x/cardclear/cards").size == 5
+  })
+}
+
+test "a damaged copy is set aside, and replaced from the other disk" with scenarios {
+  with_drives(() => {
+    _ = output_of("scan A002 b")
+    home = output_of("copy b -d x -d y").lines()[0].cut_last(':').1 else ""
+    write_file("x/{home}", "wedding endz")
+    expect run_command("verdict b -d x -d y").stdout.ends_with("C0001.MP4: only on disk seagate\n")
+    expect run_command("copy --listed A002 -d x -d y").stderr.contains("failed its check")
+    expect files_in("x/cardclear/set-aside") == ["1_C0001.MP4 = wedding endz"]
+    expect output_of("verdict b -d x -d y") == b_cleared
+  })
+}
+
+test "new footage with the old names, sizes and times isn't cleared" with scenarios {
+  with_drives(() => {
+    _ = output_of("scan A002 b")
+    if each(true, false) { _ = output_of("copy b -d x -d y") }
+    main_host().edit_disk(disk => disk.files["b/CLIP/C0001.MP4"] = "palace scene".bytes)
+    result = run_command("copy b -d x -d y")
+    expect result.exit_code == 1 and result.stdout.ends_with("  CLIP/C0001.MP4: no verified copy\n")
+
+    _ = output_of("scan A003 b")
+    expect output_of("copy b -d x -d y").contains("A003 in b: CLEARED")
+  })
+}

@@ -80,7 +80,9 @@ pub fn Placement.place(edit self, card: [Size], bundles: [Bundle], targets: [Tar
   // A card is easier to import if it's all in one place, so two volumes that can take it come
   // first.
   whole = @offers(targets, target => unplaced.sum(at => target.cost_of(bundles[at])))
-  preferred = choose(whole.sorted_by(offer => (offer.cost, -offer.room))).map(offer => offer.target)
+  in_use = Set.of(card.flat_map(at => copy @chosen.get(at) else []))
+  ranked = whole.sorted_by(offer => (offer.cost, not in_use.has(offer.target), -offer.room))
+  preferred = choose(ranked).map(offer => offer.target)
 
   // Failing that, the largest bundles go first, each where it fits most tightly.
   for at in unplaced.sorted_by(at => -bundles[at].size()) {

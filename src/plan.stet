@@ -5,8 +5,9 @@ import ./layout { Bundle, Item }
 import ./names { is_same_name }
 import ./placement { Action, Placement, Target }
 
-// A card to be protected. `bundles` has the positions of those that its files are in.
-pub data Job { name: Text, is_in_reader: Bool, contents: Set<Content>, bundles: List<Size> }
+// A card to be protected. `paths` says where each content is on it, and `bundles` has the positions
+// of those that its files are in.
+pub data Job { name: Text, is_in_reader: Bool, paths: Map<Content, Text>, bundles: List<Size> }
 
 pub data Step { action: Action, item: Item, target: Size }
 
@@ -31,15 +32,10 @@ pub fn jobs_for(listings: [Listing], in_readers: Size, bundles: [Bundle]) -> Lis
 
   List.filled_by(listings.size, at => {
     listing = listings[at]
-    contents = listing.files.map(file => file.content)
-    var own = Set.of(contents.filter_map(content => footage.get(content)))
+    paths = Map.of(listing.files, file => (file.content, file.path))
+    var own = Set.of(paths.keys().filter_map(content => footage.get(content)))
     if sidecars.get(listing.name) is some(more) { own.extend(more) }
-    Job {
-      name: listing.name,
-      is_in_reader: at < in_readers,
-      contents: Set.of(contents),
-      bundles: own.keys(),
-    }
+    Job { name: listing.name, is_in_reader: at < in_readers, paths, bundles: own.keys() }
   })
 }
 
@@ -67,8 +63,8 @@ pub fn make_plan(jobs: [Job], bundles: [Bundle], targets: [Target]) -> Plan {
     job = jobs[stage.job]
     for at in job.bundles.sorted() {
       edit steps = pending.get(at) else continue
-      stage.steps += steps.filter(step => job.contents.has(step.item.content))
-      steps.retain(step => not job.contents.has(step.item.content))
+      stage.steps += steps.filter(step => job.paths.has(step.item.content))
+      steps.retain(step => not job.paths.has(step.item.content))
     }
   }
 
@@ -77,7 +73,7 @@ pub fn make_plan(jobs: [Job], bundles: [Bundle], targets: [Target]) -> Plan {
 
 fn is_at_hand(content: Content, jobs: [Job], targets: [Target]) -> Bool {
   targets.any(target => target.copies.has(content))
-    or jobs.any(job => job.is_in_reader and job.contents.has(content))
+    or jobs.any(job => job.is_in_reader and job.paths.has(content))
 }
 
 // The card with the least left to copy goes first. One that won't fit goes after those that will,
@@ -110,7 +106,7 @@ fn place_in_order(
 // The fewest bytes that would put each of this card's files on two disks.
 fn bytes_left(job: Job, bundles: [Bundle], targets: [Target]) -> Int {
   job.bundles.sum(at => bundles[at].items.sum(item => {
-    if not job.contents.has(item.content) { return 0 }
+    if not job.paths.has(item.content) { return 0 }
     costs =
       targets.map(target => (target.bytes_for(item, bundles[at].kind), target.disk[..])).sorted()
     (least, disk) = costs.first() else return 0
