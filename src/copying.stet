@@ -8,7 +8,7 @@ import ./preview { no_room, prepare, say_step, say_waiting }
 import ./refusal { Refusal }
 import ./report { say, warn }
 import ./status { Status }
-import ./transfer { Mismatch }
+import ./transfer { Mismatch, discard_partial }
 import ./verdict { Subject, give_verdict }
 
 pub fn copy_cards(selection: Selection) -> Status {
@@ -32,7 +32,9 @@ pub fn copy_cards(selection: Selection) -> Status {
       )
     }
 
-    status = status.worse(give_verdict(subject, edit desk.drives))
+    verdict = give_verdict(subject, edit desk.drives)
+    if verdict is :done { discard_partials(subject, desk.drives) }
+    status = status.worse(verdict)
     if not stage.has_room {
       say("  {no_room}")
       status = status.worse(:unfinished)
@@ -56,6 +58,17 @@ fn lock_all(drives: [Drive]) -> List<io.Lock> {
   }
 
   locks
+}
+
+// A transfer that was interrupted on one volume may since have been made to another.
+fn discard_partials(cleared: Subject, drives: [Drive]) {
+  for drive in drives {
+    {
+      for file in cleared.reading.files { discard_partial(drive.folder, file.content) }
+    } catch e {
+      warn(e.unquoted())
+    }
+  }
 }
 
 // A step that fails is reported, and the rest still go ahead.

@@ -10,6 +10,7 @@ import ./plan { Job, Plan, Step, jobs_for, make_plan }
 import ./refusal { Refusal }
 import ./report { say, size_text }
 import ./status { Status }
+import ./transfer { saved_bytes }
 
 // The jobs are the desk's cards, and then its absent ones, in the same order.
 pub fn prepare(edit desk: Desk) -> (List<Job>, Plan) {
@@ -41,6 +42,8 @@ fn target_of(drive: Drive, wanted: [Content]) -> Target {
   for content in wanted {
     paths = drive.paths_of(content)
     if not paths.is_empty() { target.copies[content] = paths }
+    saved = saved_bytes(drive.folder, content)
+    if saved > 0 { target.started[content] = saved }
   }
 
   target
@@ -81,6 +84,8 @@ pub fn say_step(step: Step, drives: [Drive]) {
   place = "{drives[step.target].volume.name}:{item.home}"
   match step.action {
     :move(_) => say("  move {item.title()} to {place}")
+    :transfer(bytes) if bytes < item.content.size =>
+      say("  resume {item.title()} ({size_text(bytes)} left) to {place}")
     :transfer(bytes) => say("  copy {item.title()} ({size_text(bytes)}) to {place}")
   }
 }

@@ -15,31 +15,81 @@ pub data Mismatch {}
 
 fn partial_path(content: Content) -> Text { "{partial_folder}/{content.sha256}" }
 
-pub fn deliver(source: io.File, content: Content, volume: io.Folder, home: Str) -> Stamp {
+// This file says how much of the partial one has been flushed. After a power cut or a failed flush,
+// the rest may read back correctly and still not be on the disk.
+fn checkpoint_path(content: Content) -> Text { "{partial_path(content)}.flushed" }
+
+// How many bytes an interrupted transfer has safely left on the volume.
+pub fn saved_bytes(volume: io.Folder, content: Content) -> Size {
+  partial = volume.stat(partial_path(content)) else return 0
+  note = volume.read(checkpoint_path(content)) catch io.Error { reason: :missing, .. } { return 0 }
+  if note.to_int() is some(saved) and 0 <= saved <= min(partial.size, content.size) {
+    saved
+  } else {
+    0
+  }
+}
+
+pub fn deliver(
+  source: io.File,
+  content: Content,
+  volume: io.Folder,
+  home: Str,
+  checkpoint_bytes: Size = 256 << 20,
+) -> Stamp {
+  // A file gets its name only after it has been flushed, and has read back as the listed footage.
   claim before put_in_place(_, _, _) {
-    io.File.sync returned _ and last read_content returned found and found == content
+    write_partial returned _ and last read_content returned found and found == content
   }
 
   claim if succeeds { put_in_place returned _ }
 
   if source.size() != content.size { fail Mismatch {} }
-  make_folder(volume, partial_folder)
-  discard_partial(volume, content)
-  partial = volume.create_new(partial_path(content), replacing: none)
-  copy_range(source, partial, 0, content.size)
-  partial.sync()
-  partial.close()
+  var start = saved_bytes(volume, content)
+  loop {
+    write_partial(source, content, volume, start, checkpoint_bytes) catch e {
+      // Smaller files may still fit.
+      if e.reason is :full | :too_large { discard_partial(volume, content) }
+      fail e
+    }
 
-  written = volume.open(partial_path(content))
-  stamp = Stamp.of(written.stat())
-  if read_content(written) != content {
+    written = volume.open(partial_path(content))
+    stamp = Stamp.of(written.stat())
+    if read_content(written) == content {
+      make_folder(volume, folder_of(home))
+      put_in_place(volume, partial_path(content), home)
+      return stamp
+    }
+
     discard_partial(volume, content)
-    fail Mismatch {}
+    if start == 0 { fail Mismatch {} }
+    start = 0  // The fault may be in the part that was kept.
+  }
+}
+
+fn write_partial(
+  source: io.File,
+  content: Content,
+  volume: io.Folder,
+  start: Size,
+  checkpoint_bytes: Size,
+) {
+  claim if succeeds { last io.File.sync returned _ }
+
+  make_folder(volume, partial_folder)
+  if start == 0 { discard_partial(volume, content) }
+  partial = volume.open_to_write(partial_path(content), durable: false)
+  partial.resize(start)
+  var saved = start
+  while content.size - saved > checkpoint_bytes {
+    copy_range(source, partial, saved, saved + checkpoint_bytes)
+    partial.sync()
+    saved += checkpoint_bytes
+    volume.save(checkpoint_path(content), "{saved}")
   }
 
-  make_folder(volume, folder_of(home))
-  put_in_place(volume, partial_path(content), home)
-  stamp
+  copy_range(source, partial, saved, content.size)
+  partial.sync()
 }
 
 fn copy_range(source: io.File, partial: io.File, start: Size, end: Size) {
@@ -50,6 +100,7 @@ fn copy_range(source: io.File, partial: io.File, start: Size, end: Size) {
 }
 
 pub fn discard_partial(volume: io.Folder, content: Content) {
+  volume.remove(checkpoint_path(content), durable: false)
   volume.remove(partial_path(content), durable: false)
 }
 
