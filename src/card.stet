@@ -26,6 +26,8 @@ pub fn Card.open(path: Path) -> Card {
 
 pub fn Card.location(self) -> Str { @folder.name }
 
+pub fn Card.name_of(self, path: Str) -> Text { @folder.name_of(path) }
+
 pub fn Card.open_file(self, path: Str) -> io.File { @folder.open(path) }
 
 // This doesn't use `walk`, which passes over a name that a damaged card lists and then can't find.

@@ -1,14 +1,15 @@
 // Carries out a plan. To resume after a power cut, it just plans again from what's on the drives.
 import io
 import ./card { Card }
+import ./content { Content }
 import ./desk { Desk, Selection }
 import ./drive { Drive }
-import ./plan { Job, Step }
+import ./plan { Job, Step, contents_involved }
 import ./preview { no_room, prepare, say_step, say_waiting }
 import ./refusal { Refusal }
 import ./report { say, warn }
 import ./status { Status }
-import ./transfer { Mismatch, discard_partial }
+import ./transfer { Mismatch, discard_partials }
 import ./verdict { Subject, give_verdict }
 
 pub fn copy_cards(selection: Selection) -> Status {
@@ -32,9 +33,7 @@ pub fn copy_cards(selection: Selection) -> Status {
       )
     }
 
-    verdict = give_verdict(subject, edit desk.drives)
-    if verdict is :done { discard_partials(subject, desk.drives) }
-    status = status.worse(verdict)
+    status = status.worse(give_verdict(subject, edit desk.drives))
     if not stage.has_room {
       say("  {no_room}")
       status = status.worse(:unfinished)
@@ -44,6 +43,7 @@ pub fn copy_cards(selection: Selection) -> Status {
   if not plan.gathering.is_empty() { say("Putting takes together:") }
   status = status.worse(carry_out(plan.gathering, jobs, readers, edit desk.drives))
   say_waiting(plan)
+  if status is not :unfinished { tidy(contents_involved(jobs, desk.bundles), desk.drives) }
   status
 }
 
@@ -60,14 +60,12 @@ fn lock_all(drives: [Drive]) -> List<io.Lock> {
   locks
 }
 
-// A transfer that was interrupted on one volume may since have been made to another.
-fn discard_partials(cleared: Subject, drives: [Drive]) {
+// A transfer that was interrupted on one volume may since have been made to another. One whose
+// card wasn't in a reader is kept, to be resumed.
+fn tidy(involved: [Content], drives: [Drive]) {
+  finished = involved.filter(content => drives.any(drive => not drive.paths_of(content).is_empty()))
   for drive in drives {
-    {
-      for file in cleared.reading.files { discard_partial(drive.folder, file.content) }
-    } catch e {
-      warn(e.unquoted())
-    }
+    discard_partials(drive.folder, finished) catch e { warn(e.unquoted()) }
   }
 }
 
@@ -81,71 +79,64 @@ fn carry_out(
   var status = Status.done
   for step in steps {
     say_step(step, drives)
-    match step.action {
-      :move(from) => drives[step.target].move_home(from, step.item) catch e {
-        warn(e.unquoted())
-        status = :unfinished
+    take_step(step, jobs, readers, edit drives) catch e {
+      reason = match e {
+        io.Error(failure) => failure.unquoted()
+        NoGoodSource(_) => "no good copy could be made"
       }
-      // Drives are tried first, since they're usually faster than cards.
-      :transfer(_) => if not copy_from_drive(step, edit drives)
-          and not copy_from_card(step, jobs, readers, edit drives) {
-        warn("{step.item.title()} wasn't copied to {drives[step.target].volume.name}")
-        status = :unfinished
-      }
+
+      warn("{step.item.title()} isn't in place on {drives[step.target].volume.name}: {reason}")
+      status = :unfinished
     }
   }
 
   status
 }
 
-fn copy_from_drive(step: Step, edit drives: List<Drive>) -> Bool {
+data NoGoodSource {}
+
+fn take_step(step: Step, jobs: [Job], readers: Map<Size, Card>, edit drives: List<Drive>) {
+  item = step.item
+  if step.action is :move(from) { return drives[step.target].move_home(from, item) }
+
+  // Drives are tried first, since they're usually faster than cards.
   for from in 0..drives.size {
-    for path in drives[from].paths_of(step.item.content) {
-      {
+    for path in drives[from].paths_of(item.content) {
+      is_copied = try_source(drives[from].folder.name_of(path), () => {
         source = drives[from].folder.open(path)
-        drives[step.target].receive(source, step.item)
-      } catch e {
-        name = drives[from].folder.name_of(path)
-        match e {
-          Mismatch(_) => warn("a copy of {name} didn't match its listing")
-          io.Error(failure) => {
-            warn(failure.unquoted())
-            if failure.path != name { return false }
-          }
-        }
-
-        // This copy may have gone bad, so it mustn't count toward clearing a card.
-        drives[from].forget(step.item.content, path)
-        continue
-      }
-
-      return true
-    }
-  }
-
-  false
-}
-
-fn copy_from_card(
-  step: Step,
-  jobs: [Job],
-  readers: Map<Size, Card>,
-  edit drives: List<Drive>,
-) -> Bool {
-  for job, card in readers {
-    path = jobs[job].paths.get(step.item.content) else continue
-    drives[step.target].receive(card.open_file(path), step.item) catch e {
-      warn(match e {
-        Mismatch(_) => "a copy of {jobs[job].name}:{path} didn't match its listing. "
-          + "The card has changed since it was scanned, or a reader or a drive is faulty"
-        io.Error(failure) => failure.unquoted()
+        drives[step.target].receive(source, item)
       })
 
-      continue
-    }
+      if is_copied { return }
 
-    return true
+      // This copy may have gone bad, so it mustn't count toward clearing a card.
+      drives[from].forget(item.content, path)
+    }
   }
 
-  false
+  for job, card in readers {
+    path = jobs[job].paths.get(item.content) else continue
+    is_copied = try_source(card.name_of(path), () => {
+      drives[step.target].receive(card.open_file(path), item)
+    })
+
+    if is_copied { return }
+  }
+
+  fail NoGoodSource {}
+}
+
+// Returns false if another source may do better, and fails if the fault is the destination's.
+fn try_source(source: Str, work: fn() fails io.Error | Mismatch) -> Bool {
+  work() catch e {
+    warn(match e {
+      Mismatch(_) =>
+        "{source} didn't copy as listed. It has changed, or a reader or drive is faulty"
+      io.Error(failure) => if failure.path == source { failure.unquoted() } else { fail failure }
+    })
+
+    return false
+  }
+
+  true
 }

@@ -1,7 +1,8 @@
 // These tests run the real main on a simulated machine.
+import sim
 import server/scenarios {
-  CommandResult, check_all_or_nothing, check_concurrent, main_host, read_file, run_command,
-  write_file,
+  CommandResult, check_all_or_nothing, check_concurrent, main_host, power_loss, read_file,
+  remove_file, run_command, write_file,
 }
 
 const two_cards: [(Str, [u8])] = [
@@ -291,8 +292,11 @@ const copied_cards: List<Text> = [
   "takes/A001-C0002/02_A002_C0001.MP4 = wedding ends",
 ]
 
-fn expect_all_copied() {
-  for volume in ["x", "y"] { expect files_in("{volume}/cardclear") == copied_cards }
+fn expect_all_copied(spare: Str? = none) {
+  for volume in ["x", "y"] {
+    expect files_in("{volume}/cardclear").filter(file => file != spare) == copied_cards
+  }
+
   for (path, bytes) in two_cards { expect read_file(path)?.bytes == bytes }
   expect files_in("a").size + files_in("b").size == two_cards.size
 }
@@ -350,5 +354,78 @@ test "new footage with the old names, sizes and times isn't cleared" with scenar
 
     _ = output_of("scan A003 b")
     expect output_of("copy b -d x -d y").contains("A003 in b: CLEARED")
+  })
+}
+
+fn is_on_both_disks(text: Str) -> Bool {
+  ["x", "y"].all(
+    volume => files_in(volume)
+      .any(file => file.ends_with(" = {text}") and not file.contains("partial/"))
+  )
+}
+
+// Card a has been cleared, and b has the rest of its take. So copying b both writes and moves.
+fn with_second_card(scene: fn()) {
+  with_drives(() => {
+    scan_both()
+    _ = output_of("copy a -d x -d y")
+    _ = output_of(join_wedding)
+    scene()
+  })
+}
+
+test "whatever fails, nothing cleared is lost, and the next copy finishes" with scenarios {
+  set_time_limit(120s)
+  with_second_card(() => {
+    first = simulate(() => run_command("copy b -d x -d y"))
+    if each(true, false) { power_loss() }
+    expect ["market scene", "wedding, first half", "index"].all(is_on_both_disks)
+    if first.stdout.contains("CLEARED") { expect is_on_both_disks("wedding ends") }
+
+    expect output_of("copy b -d x -d y").contains(b_cleared)
+    power_loss()
+
+    // A power cut in the middle of a move can leave the piece under its old name as well.
+    expect_all_copied(spare: "cards/A001/CLIP/C0002.MP4 = wedding, first half")
+  })
+}
+
+test "two copies at once take turns" with scenarios {
+  set_time_limit(120s)
+  with_drives(() => {
+    scan_both()
+    check_concurrent("copy b -d x -d y", "copy b -d x -d y", busy: ["another copy is using"])
+  })
+}
+
+test "a copy that's deleted while the other is being made doesn't count" with scenarios {
+  set_time_limit(120s)
+  with_drives(() => {
+    _ = output_of("scan A002 b")
+    copy_b_by_hand("x/mine")
+    (result, was_early) = sim.pause_at_file_operation(
+      each(1..=30) * 5,
+      1m,
+      () => run_command("copy b -d x -d y"),
+      _ => {
+        remove_file("x/mine/renamed.mp4")
+        files_in("y/cardclear/cards").size < 2
+      },
+    )
+
+    if was_early == true and result.stdout.contains("CLEARED") {
+      expect is_on_both_disks("wedding ends")
+    }
+  })
+}
+
+test "a drive that fills up leaves the card unprotected, and no partial file" with scenarios {
+  with_drives(() => {
+    _ = output_of("scan A002 b")
+    main_host().edit_disk(disk => disk.free_bytes = 22)  // The fake's volumes share this room.
+    result = run_command("copy b -d x -d y")
+    expect result.exit_code == 1
+      and result.stdout.ends_with("  CLIP/C0001.MP4: only on disk lacie\n")
+    expect files_in("y/cardclear/partial").is_empty()
   })
 }

@@ -39,6 +39,12 @@ pub fn jobs_for(listings: [Listing], in_readers: Size, bundles: [Bundle]) -> Lis
   })
 }
 
+// What's on these cards, and the other pieces of their takes.
+pub fn contents_involved(jobs: [Job], bundles: [Bundle]) -> List<Content> {
+  involved = Set.of(jobs.flat_map(job => job.bundles)).keys()
+  involved.flat_map(at => bundles[at].items.map(item => item.content))
+}
+
 pub fn make_plan(jobs: [Job], bundles: [Bundle], targets: [Target]) -> Plan {
   var placement = Placement(targets)
   var stages = place_in_order(edit placement, jobs, bundles, targets)

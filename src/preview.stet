@@ -6,7 +6,7 @@ import ./content { Content }
 import ./desk { Desk, Selection }
 import ./drive { Drive }
 import ./placement { Target }
-import ./plan { Job, Plan, Step, jobs_for, make_plan }
+import ./plan { Job, Plan, Step, contents_involved, jobs_for, make_plan }
 import ./refusal { Refusal }
 import ./report { say, size_text }
 import ./status { Status }
@@ -18,8 +18,7 @@ pub fn prepare(edit desk: Desk) -> (List<Job>, Plan) {
   for card in desk.cards { listings.push(recognize(card, desk.catalog)) }
   jobs = jobs_for(listings + desk.absent, desk.cards.size, desk.bundles)
 
-  involved = Set.of(jobs.flat_map(job => job.bundles)).keys()
-  wanted = involved.flat_map(at => desk.bundles[at].items.map(item => item.content))
+  wanted = contents_involved(jobs, desk.bundles)
   desk.survey(wanted)
 
   var targets = List<Target>()

@@ -99,7 +99,12 @@ fn copy_range(source: io.File, partial: io.File, start: Size, end: Size) {
   }
 }
 
-pub fn discard_partial(volume: io.Folder, content: Content) {
+pub fn discard_partials(volume: io.Folder, contents: [Content]) {
+  for content in contents { discard_partial(volume, content) }
+  volume.sync(partial_folder)
+}
+
+fn discard_partial(volume: io.Folder, content: Content) {
   volume.remove(checkpoint_path(content), durable: false)
   volume.remove(partial_path(content), durable: false)
 }
