@@ -18,6 +18,8 @@ pub fn is_footage(path: Str) -> Bool {
   footage_extensions.has(split_name(path).1) and not file_name(path).starts_with(".")
 }
 
+pub fn is_avchd(path: Str) -> Bool { split_name(path).1 is "mts" | "m2ts" }
+
 // What a file's name says of its place in a take. The first piece is 1.
 pub data PieceNumber { series: Text, piece: Int }
 

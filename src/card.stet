@@ -1,10 +1,12 @@
 // Reads cards. Nothing here can change one.
 import io
 import system { FileTime }
+import ./cameras { is_avchd }
 import ./content { Content, Stamp, read_content }
+import ./stream_clock { StreamClock, read_clock }
 
 // `path` starts at the top of the card.
-pub data CardFile { path: Text, modified: FileTime, content: Content }
+pub data CardFile { path: Text, modified: FileTime, content: Content, clock: StreamClock? = none }
 
 // Something on a card that can't be copied, or a part of it that couldn't be seen.
 pub data Obstacle { path: Text, reason: Text }
@@ -55,12 +57,12 @@ pub fn Card.read(self) -> Reading {
   before = @outline()
   var reading = Reading { files: [], obstacles: before.obstacles }
   for path, stamp in before.files {
-    content = read_content(@open_file(path)) catch e {
+    file = @read_file(path, stamp.modified) catch e {
       reading.obstacles.push(Obstacle { path, reason: "{e.reason}" })
       continue
     }
 
-    reading.files.push(CardFile { path, modified: stamp.modified, content })
+    reading.files.push(file)
   }
 
   if @outline() != before {
@@ -69,4 +71,10 @@ pub fn Card.read(self) -> Reading {
 
   reading.files.sort_by(file => file.path[..])
   reading
+}
+
+fn Card.read_file(self, path: Str, modified: FileTime) -> CardFile {
+  file = @open_file(path)
+  clock = if is_avchd(path) { read_clock(file) } else { none }
+  CardFile { path, modified, content: read_content(file), clock }
 }

@@ -4,6 +4,7 @@ import server/scenarios {
   CommandResult, check_all_or_nothing, check_concurrent, main_host, power_loss, read_file,
   remove_file, run_command, write_file,
 }
+import ./samples { sample_stream }
 
 const two_cards: [(Str, [u8])] = [
   ("a/CLIP/C0001.MP4", "market scene"),
@@ -427,5 +428,15 @@ test "a drive that fills up leaves the card unprotected, and no partial file" wi
     expect result.exit_code == 1
       and result.stdout.ends_with("  CLIP/C0001.MP4: only on disk lacie\n")
     expect files_in("y/cardclear/partial").is_empty()
+  })
+}
+
+test "AVCHD pieces are joined by their clocks, though their names repeat" with scenarios {
+  with_cards(() => {
+    write_file("c/00000.MTS", sample_stream([100, 500_000]))
+    write_file("d/00000.MTS", sample_stream([100, 700_000]))
+    write_file("e/00000.MTS", sample_stream([503_600, 900_000]))
+    for name in ["c", "d"] { _ = output_of("scan {name} {name}") }
+    expect output_of("scan e e").lines()[1..] == ["  c:00000.MTS continues in e:00000.MTS."]
   })
 }

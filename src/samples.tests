@@ -17,3 +17,18 @@ pub fn sample_bundle(pieces: [Str]) -> Bundle {
     pieces.map(text => Item { card: "A", path: text, content: sample_content(text), home: text })
   Bundle { kind: if pieces.size == 1 { :clip } else { :spanned_take }, items }
 }
+
+// An AVCHD stream that sends each of these times, with a packet of picture after each.
+pub fn sample_stream(times: [Int]) -> List<u8> {
+  var stream = List<u8>()
+  for time in times {
+    stream.extend([0, 0, 0, 0, 0x47, 0x10, 0x01, 0x20, 183, 0x10])
+    stream.put_be32(u32(time / 2))
+    stream.push(u8(time % 2 * 0x80 + 0x7e))
+    stream.grow_by(177, 0)
+    stream.extend([0, 0, 0, 0, 0x47, 0x10, 0x11, 0x10])
+    stream.grow_by(184, 0xff)
+  }
+
+  stream
+}

@@ -5,11 +5,11 @@ import ./card { CardFile }
 import ./catalog { Catalog }
 import ./content { Content }
 
-// Numbers repeat from day to day, so the pieces of a take also have to be this close in time.
+// Numbers and clocks repeat from day to day, so two pieces also have to be this close in time.
 const max_time_apart = 6h
 
 // `card` is the position of the first listing that has the clip.
-data Clip { card: Size, title: Text, file: CardFile, number: PieceNumber }
+data Clip { card: Size, title: Text, file: CardFile, number: PieceNumber? }
 
 // Two positions in a list of clips.
 data Seam { before: Size, after: Size }
@@ -44,7 +44,8 @@ fn marked_clips(catalog: Catalog) -> List<Clip> {
   var clips = List<Clip>(), seen = Set<Content>()
   for card, listing in catalog.listings {
     for file in listing.files {
-      number = piece_number(file.path) else continue
+      number = piece_number(file.path)
+      if number is none and file.clock is none { continue }
       if file.content.size > 0 and seen.add(file.content) {
         clips.push(Clip { card, title: "{listing.name}:{file.path}", file, number })
       }
@@ -71,7 +72,9 @@ fn likely_seams(clips: [Clip]) -> List<Seam> {
 }
 
 fn continues(before: Clip, after: Clip) -> Bool {
-  if not after.number.follows(before.number) { return false }
+  by_number = before.number is some(earlier) and after.number?.follows(earlier) == true
+  by_clock = before.file.clock is some(ending) and after.file.clock?.follows(ending) == true
+  if not by_number and not by_clock { return false }
   (first, second) = (before.file.modified.moment(), after.file.modified.moment())
   max(first, second) - min(first, second) <= max_time_apart
 }
