@@ -17,14 +17,14 @@ pub fn read_label(folder: io.Folder) -> Text? {
 }
 
 // Returns the volume's id, after giving it one if it has none.
-pub fn give_label(folder: io.Folder, listings: [Listing]) -> Text {
+pub fn give_label(folder: io.Folder, listings: [Listing], is_not_a_card: Bool) -> Text {
   if read_label(folder) is some(id) {
     folder.sync()  // The run that wrote it may have been stopped before this.
     return id
   }
 
-  if looks_like_card(folder, listings) {
-    fail Refusal("{folder.name} looks like a card. If it's a drive, register a new folder on it")
+  if not is_not_a_card and looks_like_card(folder, listings) {
+    fail Refusal("{folder.name} looks like a card. If it's a drive, add --not-a-card")
   }
 
   id = "{uuid.v4(Random.bytes(16))}"

@@ -26,8 +26,9 @@ type Command =
   | verdict(Work)  // check the copies, and say which cards are safe to reuse
 
 data Registration {
-  disk: Name,       // the physical disk. Give all of its partitions the same name
-  drive: cli.File,  // where the volume is mounted
+  disk: Name,        // the physical disk. Give all of its partitions the same name
+  drive: cli.File,   // where the volume is mounted
+  not_a_card: Bool,  // go ahead, though it has a camera's folders
 }
 
 data Scan {
@@ -71,8 +72,13 @@ fn Work.selection(self, project: Path) -> Selection {
 fn run(command: Command) -> Status {
   project = project_folder()
   match command {
-    :register(volume, options) =>
-      recording.register_volume(project, volume, options.disk, options.drive.path())
+    :register(volume, options) => recording.register_volume(
+      project,
+      volume,
+      options.disk,
+      options.drive.path(),
+      options.not_a_card,
+    )
     :scan(name, card, options) => recording.scan(project, name, card.path(), options.salvage)
     :takes => takes.show(project)
     :join(clips) => takes.join(project, clips)

@@ -119,6 +119,8 @@ test "a card isn't labeled as a volume" with scenarios {
       expect_refusal("register X --disk lacie -d {folder}", "looks like a card")
       expect read_file("{folder}/.cardclear-volume") is none
     }
+
+    expect output_of("register X --disk lacie -d c --not-a-card") == "Volume X is on disk lacie.\n"
   })
 }
 
