@@ -4,3 +4,6 @@ stet 55 sha384:26ddffcae810c9e652173bd82c143449b901fbec22662ef3d37be99e9c436ea6b
 limits src/main.stet
   may read args
   may edit $--drive, each $--drive, $CARDCLEAR_PROJECT, $HOME/.cardclear
+
+  // src/card isn't among these, and a card's folder is on no `may edit` line.
+  only src/copying, src/drive, src/label, src/project, src/recording, src/transfer, src/verdict may use files except files.read

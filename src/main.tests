@@ -442,3 +442,21 @@ test "AVCHD pieces are joined by their clocks, though their names repeat" with s
     expect output_of("scan e e").lines()[1..] == ["  c:00000.MTS continues in e:00000.MTS."]
   })
 }
+
+test "a copy that goes bad as it's being used stops counting, and the card is used" with scenarios {
+  set_time_limit(120s)
+  with_drives(() => {
+    _ = output_of("scan A002 b")
+    copy_b_by_hand("x/mine")
+    (result, _) = sim.pause_at_file_operation(
+      each(1..=30) * 5,
+      1m,
+      () => run_command("copy b -d x -d y"),
+      _ => main_host().edit_disk(disk => disk.files["x/mine/renamed.mp4"] = "wedding endz".bytes),
+    )
+
+    if result.stderr.contains("didn't copy as listed") {
+      expect result.stdout.ends_with("  CLIP/C0001.MP4: only on disk seagate\n")
+    }
+  })
+}

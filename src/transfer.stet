@@ -75,6 +75,9 @@ fn write_partial(
   checkpoint_bytes: Size,
 ) {
   claim if succeeds { last io.File.sync returned _ }
+  claim if succeeds {
+    after io.File.write_at(_, _, _) returned _ { io.File.sync returned _ }
+  }
 
   make_folder(volume, partial_folder)
   if start == 0 { discard_partial(volume, content) }

@@ -18,14 +18,46 @@ expect_text() {
   grep -qF -- "$2" "$1" || { echo "expected '$2' in $1, but got: $(cat "$1")"; exit 1; }
 }
 
-export CARDCLEAR_PROJECT=film
-mkdir -p a/CLIP
-echo 'market scene' > a/CLIP/C0001.MP4
+describe() {
+  find "$@" -printf '%p %s %m %T@ %C@\n' | sort
+}
 
+export CARDCLEAR_PROJECT=film
+drives='-d x -d y --trust-register'
+mkdir -p a/CLIP b/CLIP x y
+echo 'market scene' > a/CLIP/C0001.MP4
+echo 'wedding begins' > a/CLIP/C0002.MP4
+echo 'wedding ends' > b/CLIP/C0001.MP4
+echo 'not UTF-8' > "$(printf 'b/\377.XML')"
+: > b/.empty
+describe a b > cards_before
+
+expect_exit 0 "$PROGRAM" register X --disk lacie -d x
+expect_exit 0 "$PROGRAM" register Y --disk seagate -d y
 expect_exit 0 "$PROGRAM" scan A001 a
 expect_text film/cards.json "$(sha256sum a/CLIP/C0001.MP4 | cut -c1-64)"
+expect_exit 0 "$PROGRAM" scan A002 b
+expect_exit 0 "$PROGRAM" join A001:C0002.MP4 A002:C0001.MP4
 
-expect_exit 2 "$PROGRAM" scan A002 missing
+describe x y film > before_plan
+expect_exit 0 "$PROGRAM" plan a b $drives
+describe x y film | diff before_plan -
+
+expect_exit 1 "$PROGRAM" verdict a $drives
+expect_text out 'CLIP/C0002.MP4: no verified copy'
+expect_exit 2 "$PROGRAM" copy a b -d x -d y
+expect_text err 'same file system'
+
+expect_exit 0 "$PROGRAM" copy a b $drives
+cat a/CLIP/C0002.MP4 b/CLIP/C0001.MP4 > wedding
+for volume in x y; do
+  cat "$volume"/cardclear/takes/*/* | cmp wedding -
+done
+
+expect_exit 3 "$PROGRAM" verdict $drives
+describe a b | diff cards_before -
+
+expect_exit 2 "$PROGRAM" scan A003 missing
 expect_text err 'no such file or folder'
 
 expect_exit 0 "$PROGRAM" --help
