@@ -20,3 +20,21 @@
    for a copy.
 6. Nothing that I have on a drive is overwritten or deleted.
 7. A preview changes nothing.
+
+## Other rules
+- Hidden and empty files count like any others. Empty folders aren't copied, and nor are files' times.
+- A card with no files, or with a link or anything unreadable on it, is never cleared. `scan` lists
+  part of a card only with `--salvage`.
+- A listing never changes. A card that's scanned again with the same contents keeps its first name.
+- Names of cards, volumes and disks are compared without case or spaces at their ends.
+- A copy that the editor made counts wherever it is on a volume, and is never moved. Folders that
+  start with `.`, `$`, `#` or `@`, such as the trash, aren't searched, and nor are other mounts.
+- A clip that's on several cards is kept once, under the first. Each card keeps its own sidecars.
+- A take is never divided between volumes. It goes only where all of its known pieces fit.
+- A card that won't fit on two disks goes after those that will, and gets what room is left. Room is
+  shared out largest take first, which may miss a very tight fit.
+- Pieces are joined without asking only if their files' times are within six hours.
+- An interrupted file resumes from its last whole 256 MiB. The finished copies are read again first.
+- A power cut during a move can leave a piece under its old name as well as its new one.
+- `register` refuses a folder that looks like a card, unless it's given `--not-a-card`.
+- Only one `copy` can use a volume at a time. A second is refused.
