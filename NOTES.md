@@ -8,7 +8,8 @@
 - **Does a copy on an unplugged drive count?** Here it doesn't, since that drive may have been lost
   or wiped. So two disks have to be connected at once to clear a card.
 - **Must a card wait for the rest of its take?** Here it needn't, so that cards are freed early. Its
-  piece is moved in beside the others when they arrive.
+  piece is moved in beside the others when they arrive. Until then, `copy` clears the card but exits
+  with 1, if the take is known to have another piece.
 
 ## Rules that must always hold
 1. My card is cleared only when every file on it has verified copies on two different physical

@@ -4,7 +4,8 @@ import ./card { Card }
 import ./content { Content }
 import ./desk { Desk, Selection }
 import ./drive { Drive }
-import ./plan { Job, Step, contents_involved }
+import ./gathering { check_takes }
+import ./plan { Job, Step, contents_involved, takes_involved }
 import ./preview { no_room, prepare, say_step, say_waiting }
 import ./refusal { Refusal }
 import ./report { say, warn }
@@ -13,6 +14,8 @@ import ./transfer { Mismatch, discard_partials }
 import ./verdict { Subject, give_verdict }
 
 pub fn copy_cards(selection: Selection) -> Status {
+  claim if succeeds and result is :done | :unread { check_takes returned :done }
+
   var desk = Desk.open(selection, path => io.Folder.open_to_edit(path))
   _locks = lock_all(desk.drives)
   (jobs, plan) = prepare(edit desk)
@@ -44,7 +47,10 @@ pub fn copy_cards(selection: Selection) -> Status {
   status = status.worse(carry_out(plan.gathering, jobs, readers, edit desk.drives))
   say_waiting(plan)
   if status is not :unfinished { tidy(contents_involved(jobs, desk.bundles), desk.drives) }
-  status
+
+  takes = takes_involved(jobs, desk.bundles)
+  for edit drive in desk.drives { drive.confirm(takes.flat_map(bundle => bundle.contents())) }
+  status.worse(check_takes(takes, desk.drives))
 }
 
 fn lock_all(drives: [Drive]) -> List<io.Lock> {

@@ -23,6 +23,8 @@ pub data Bundle { kind: BundleKind, items: List<Item> }
 
 pub fn Bundle.size(self) -> Int { @items.sum(item => item.content.size) }
 
+pub fn Bundle.contents(self) -> List<Content> { @items.map(item => item.content) }
+
 pub fn lay_out(catalog: Catalog) -> List<Bundle> {
   spanned = Set.of(catalog.spans.takes.flat_map(pieces => pieces))
   var bundles = List<Bundle>(), footage = Map<Content, Item>()

@@ -335,6 +335,33 @@ test "a piece whose card has gone is moved in beside the next" with scenarios {
   })
 }
 
+test "a take that's left in pieces isn't reported as done" with scenarios {
+  with_drives(() => {
+    main_host().edit_disk(disk => {
+      disk.folders["z"] = true
+      disk.mount("z")
+    })
+
+    _ = output_of("register Z --disk toshiba -d z")
+    scan_both()
+    _ = output_of("copy a -d x -d y")
+    _ = output_of(join_wedding)
+    expect run_command("plan b -d x2 -d z").exit_code == 1
+    expect run_command("copy b -d x2 -d z").exit_code == 1
+    again = run_command("copy b -d x2 -d z")
+    expect again == CommandResult {
+      exit_code: 1,
+      stdout: b_cleared
+        + "Card A001 is needed in a reader, for 1 file that these drives lack.\n"
+        + "The take that starts with A001:CLIP/C0002.MP4 isn't whole on two of these disks.\n",
+    }
+
+    // The missing piece can come from a drive as well as from its card.
+    _ = output_of("copy b -d z -d y")
+    for volume in ["y", "z"] { expect files_in("{volume}/cardclear/takes").size == 2 }
+  })
+}
+
 test "a damaged copy is set aside, and replaced from the other disk" with scenarios {
   with_drives(() => {
     _ = output_of("scan A002 b")

@@ -41,8 +41,16 @@ pub fn jobs_for(listings: [Listing], in_readers: Size, bundles: [Bundle]) -> Lis
 
 // What's on these cards, and the other pieces of their takes.
 pub fn contents_involved(jobs: [Job], bundles: [Bundle]) -> List<Content> {
-  involved = Set.of(jobs.flat_map(job => job.bundles)).keys()
-  involved.flat_map(at => bundles[at].items.map(item => item.content))
+  positions_involved(jobs).flat_map(at => bundles[at].contents())
+}
+
+// The takes of several pieces that have a piece on one of these cards.
+pub fn takes_involved(jobs: [Job], bundles: [Bundle]) -> List<Bundle> {
+  positions_involved(jobs).filter(at => bundles[at].kind is :spanned_take).map(at => bundles[at])
+}
+
+fn positions_involved(jobs: [Job]) -> List<Size> {
+  Set.of(jobs.flat_map(job => job.bundles)).keys()
 }
 
 pub fn make_plan(jobs: [Job], bundles: [Bundle], targets: [Target]) -> Plan {

@@ -6,7 +6,7 @@ import ./content { Content }
 import ./desk { Desk, Selection }
 import ./drive { Drive }
 import ./placement { Target }
-import ./plan { Job, Plan, Step, contents_involved, jobs_for, make_plan }
+import ./plan { Job, Plan, Step, contents_involved, jobs_for, make_plan, takes_involved }
 import ./refusal { Refusal }
 import ./report { say, size_text }
 import ./status { Status }
@@ -67,7 +67,9 @@ pub fn show_plan(selection: Selection) -> Status {
 
   for step in plan.gathering { say_step(step, desk.drives) }
   say_waiting(plan)
-  if plan.stages.all(stage => stage.has_room) { :done } else { :unfinished }
+  lacks_piece = takes_involved(jobs, desk.bundles)
+    .any(bundle => bundle.items.any(item => plan.waiting.has(item)))
+  if plan.stages.all(stage => stage.has_room) and not lacks_piece { :done } else { :unfinished }
 }
 
 pub const no_room = "There's no room for all of its takes on two disks. Connect another drive."
