@@ -37,5 +37,7 @@
 - Pieces are joined without asking only if their files' times are within six hours.
 - An interrupted file resumes from its last whole 256 MiB. The finished copies are read again first.
 - A power cut during a move can leave a piece under its old name as well as its new one.
+- A folder is taken for part of a card if one above it has a camera's folders, a BRAW clip, clips and
+  at most one other name, or all of a listed card's files. The home folder and those above it never are.
 - `register` refuses a folder that looks like a card, unless it's given `--not-a-card`.
 - Only one `copy` can use a volume at a time. A second is refused.

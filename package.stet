@@ -2,7 +2,9 @@ stet 55 sha384:26ddffcae810c9e652173bd82c143449b901fbec22662ef3d37be99e9c436ea6b
 
 // All that this program may access. If its code needs more, stet check says what to add.
 limits src/main.stet
-  may read args
+  // It looks at the folders above the ones that it's given, to see whether they're on a card.
+  // Check can't trace the drives' paths, so it warns that one of those might be edited. None is.
+  may read anything
   may edit $--drive, each $--drive, $CARDCLEAR_PROJECT, $HOME/.cardclear
 
   // src/card isn't among these, and a card's folder is on no `may edit` line.

@@ -5,6 +5,25 @@ const footage_extensions: List<Text> = [
   "mov", "mp4", "mts", "mxf", "nef", "nev", "r3d", "wav",
 ]
 
+const camera_folders: List<Text> = [
+  "dcim", "private", "avchd", "xdroot", "m4root", "bpav", "contents",
+]
+
+pub fn is_camera_folder(name: Str) -> Bool {
+  camera_folders.has(name.lower_ascii()) or name.ends_with(".RDM")
+}
+
+// Whether a folder with these names in it is very likely the top of a card. Cameras write PRIVATE
+// and CONTENTS in capitals, and people don't. Some put their clips at the top, with one folder.
+pub fn is_card_top(names: [Text]) -> Bool {
+  shown = names.filter(name => not name.starts_with("."))
+  clips = shown.count(name => is_footage(name))
+  (clips > 0 and shown.size - clips <= 1) or shown.any(name => match name.lower_ascii() {
+    "private" | "contents" => name == name.upper_ascii()
+    else => is_camera_folder(name) or split_name(name).1 == "braw"
+  })
+}
+
 pub fn file_name(path: Str) -> Str { path.cut_last('/').1 else path }
 
 // Returns a file's name without its extension, and the extension in lower case.

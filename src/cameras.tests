@@ -19,3 +19,16 @@ test is_next_piece {
   "._C2_001.R3D", "._C2_002.R3D"                         => false
   "Gé01234.MP4", "Gé02234.MP4"                           => false
 }
+
+test is_card_top {
+  ["DCIM", "MISC"]                   => true
+  ["dcim"]                           => true
+  ["PRIVATE", "SONY"]                => true
+  ["A001_0107AB.RDM", "digital_magazine.bin"] => true
+  ["A001_01071200_C001.braw", "Proxy", "C001.sidecar"] => true
+  [".Trashes", "A001_C001.mov", "A001_C002.mov", "film"] => true
+  ["private", "Contents", "Users"]   => false
+  ["Invoices", "film", "poster.jpg"] => false
+  ["card1"]                          => false
+  []                                 => false
+}

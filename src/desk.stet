@@ -9,6 +9,7 @@ import ./layout { Bundle, lay_out }
 import ./names { Name, is_same_name }
 import ./project { load_catalog, load_register }
 import ./refusal { Refusal }
+import ./surroundings { refuse_part_of_card }
 
 pub data Selection {
   project: Path,
@@ -16,6 +17,7 @@ pub data Selection {
   listed: List<Name>,
   drives: List<Path>,
   trusts_register: Bool,
+  are_cards_whole: Bool,
 }
 
 // `absent` has the cards that were chosen by their listings, and aren't in a reader.
@@ -33,7 +35,12 @@ pub fn Desk.open(selection: Selection, open_drive: fn(Path) -> io.Folder fails i
   register = load_register(selection.project)
   absent = absent_listings(selection, catalog)
   var cards = List<Card>(), drives = List<Drive>()
-  for path in selection.cards { cards.push(Card.open(path)) }
+  own_folders = selection.drives + [selection.project]
+  for path in selection.cards {
+    refuse_part_of_card(path, catalog.listings, own_folders, selection.are_cards_whole)
+    cards.push(Card.open(path))
+  }
+
   for path in selection.drives {
     folder = open_drive(path)
     id = read_label(folder)

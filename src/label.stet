@@ -2,14 +2,11 @@
 // it may be left behind when its drive is unplugged, or be given to another drive or to a card.
 import io
 import uuid
+import ./cameras { is_camera_folder }
 import ./catalog { Listing }
 import ./refusal { Refusal }
 
 const label_file = ".cardclear-volume"
-
-const camera_folders: List<Text> = [
-  "dcim", "private", "avchd", "xdroot", "m4root", "bpav", "contents",
-]
 
 pub fn read_label(folder: io.Folder) -> Text? {
   label = folder.read_text(label_file) catch io.Error { reason: :missing, .. } { return none }
@@ -34,6 +31,6 @@ pub fn give_label(folder: io.Folder, listings: [Listing], is_not_a_card: Bool) -
 
 fn looks_like_card(folder: io.Folder, listings: [Listing]) -> Bool {
   names = folder.list_names()
-  names.any(name => camera_folders.has(name.lower_ascii()) or name.ends_with(".RDM"))
+  names.any(name => is_camera_folder(name))
     or listings.any(listing => listing.files.all(file => names.has(file.path.cut('/').0)))
 }

@@ -2,6 +2,7 @@
 import cli
 import io
 import settings
+import ./card { Card }
 import ./copying
 import ./desk { Selection }
 import ./names { Name }
@@ -10,8 +11,12 @@ import ./recording
 import ./refusal { Refusal }
 import ./report { warn }
 import ./status { Status }
+import ./surroundings
 import ./takes
 import ./verdict
+
+// No command can open a card without asking whether it has been given all of it.
+claim before Card.open(path) { surroundings.refuse_part_of_card(folder: path) returned _ }
 
 // Copies camera cards onto two physical disks, and says which cards are safe to reuse.
 // Its records are kept in the folder that CARDCLEAR_PROJECT names, or else in ~/.cardclear.
@@ -32,7 +37,8 @@ data Registration {
 }
 
 data Scan {
-  salvage: Bool,  // list what can be read of a damaged card
+  salvage: Bool,     // list what can be read of a damaged card
+  whole_card: Bool,  // go ahead, though the folder looks like part of a card
 }
 
 type Clips = List<Text> where it.size >= 2
@@ -43,6 +49,7 @@ data Work {
   listed: List<Name>,     // a card that isn't in a reader
   drives: Drives,         // where a registered volume is mounted
   trust_register: Bool,   // believe the register even of folders on one file system
+  whole_card: Bool,       // go ahead, though a folder looks like part of a card
 }
 
 Command is cli.Cli { offload as "copy" }
@@ -66,6 +73,7 @@ fn Work.selection(self, project: Path) -> Selection {
     listed: @listed,
     drives: @drives.map(drive => drive.path()),
     trusts_register: @trust_register,
+    are_cards_whole: @whole_card,
   }
 }
 
@@ -79,7 +87,8 @@ fn run(command: Command) -> Status {
       options.drive.path(),
       options.not_a_card,
     )
-    :scan(name, card, options) => recording.scan(project, name, card.path(), options.salvage)
+    :scan(name, card, options) =>
+      recording.scan(project, name, card.path(), options.salvage, options.whole_card)
     :takes => takes.show(project)
     :join(clips) => takes.join(project, clips)
     :split(clip) => takes.split(project, clip)

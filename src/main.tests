@@ -173,6 +173,43 @@ test "a listing alone never clears a card" with scenarios {
   })
 }
 
+test "a folder inside a card is never taken for the card" with scenarios {
+  with_drives(() => {
+    // A card in a reader is a file system, so its folders' names don't matter.
+    (part, is_mounted) = each(("DCIM", false), ("DCIM/100MEDIA", false), ("REEL", true))
+    for folder in ["c/{part}", "x", "y"] { write_file("{folder}/C1.MP4", "market") }
+    write_file("c/OTHER/C2.MP4", "palace")
+    if is_mounted {
+      main_host().edit_disk(disk => {
+        disk.folders["c"] = true
+        disk.mount("c")
+      })
+    }
+
+    advice = "looks like part of a card. Give its top folder, /here/c."
+    expect_refusal("scan C c/{part}", advice)
+    _ = output_of("scan C c/{part} --whole-card")
+    for command in ["plan", "copy", "verdict"] {
+      expect_refusal("{command} c/{part} -d x -d y", advice)
+      expect_refusal("{command} c/{part} -d x -d y --trust-register", advice)
+    }
+
+    expect run_command("verdict c -d x -d y").stdout.ends_with("OTHER/C2.MP4: no verified copy\n")
+    expect output_of("verdict c/{part} -d x -d y --whole-card").contains("CLEARED")
+  })
+}
+
+test "a folder inside a listed card is known for one, but not one in a home folder" with scenarios {
+  with_cards(() => {
+    _ = output_of("scan A001 a")
+    expect_refusal("scan part a/CLIP", "looks like part of a card")
+
+    write_file("DCIM/phone.jpg", "selfie")
+    expect_refusal("scan A002 b", "looks like part of a card")
+    _ = output_of("HOME=/here scan A002 b")
+  })
+}
+
 test "a drive that's unplugged, on a card or not what the register says is refused" with scenarios {
   with_drives(() => {
     main_host().edit_disk(

@@ -10,12 +10,14 @@ import ./register { Volume }
 import ./report { amount_text, say, say_obstacles }
 import ./seams { Finding, join_newest_card }
 import ./status { Status }
+import ./surroundings { refuse_part_of_card }
 
-pub fn scan(project: Path, name: Name, folder: Path, salvage: Bool) -> Status {
+pub fn scan(project: Path, name: Name, folder: Path, salvage: Bool, is_whole: Bool) -> Status {
   if io.is_within(project, folder) {
     fail Refusal("the project's folder, {project}, is on the card, which must never be changed")
   }
 
+  refuse_part_of_card(folder, load_catalog(project).listings, [project], is_whole)
   reading = Card.open(folder).read()
   if reading.files.is_empty() {
     say_obstacles(reading.obstacles)

@@ -57,6 +57,17 @@ done
 expect_exit 3 "$PROGRAM" verdict $drives
 describe a b | diff cards_before -
 
+mkdir -p c/DCIM c/PRIVATE
+echo 'okada ride' > c/DCIM/C1.MP4
+echo 'palace scene' > c/PRIVATE/C2.MP4
+ln -s c/DCIM shortcut
+for part in c/DCIM shortcut; do
+  expect_exit 2 "$PROGRAM" scan C "$part"
+  expect_text err 'part of a card'
+  expect_exit 2 "$PROGRAM" copy "$part" $drives
+  expect_text err 'part of a card'
+done
+
 expect_exit 2 "$PROGRAM" scan A003 missing
 expect_text err 'no such file or folder'
 
