@@ -39,5 +39,7 @@
 - A power cut during a move can leave a piece under its old name as well as its new one.
 - A folder is taken for part of a card if one above it has a camera's folders, a BRAW clip, clips and
   at most one other name, or all of a listed card's files. The home folder and those above it never are.
-- `register` refuses a folder that looks like a card, unless it's given `--not-a-card`.
+- `register` refuses a folder that's part of a card, or has a camera's folders, a clip or a listed
+  card's names at its top, unless it's given `--not-a-card`.
+- Records aren't saved in a card or part of one, unless that folder is a registered volume.
 - Only one `copy` can use a volume at a time. A second is refused.

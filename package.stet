@@ -8,4 +8,4 @@ limits src/main.stet
   may edit $--drive, each $--drive, $CARDCLEAR_PROJECT, $HOME/.cardclear
 
   // src/card isn't among these, and a card's folder is on no `may edit` line.
-  only src/copying, src/drive, src/label, src/project, src/recording, src/transfer, src/verdict may use files except files.read
+  only src/copying, src/drive, src/label, src/project, src/transfer, src/verdict may use files except files.read

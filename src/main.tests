@@ -124,6 +124,57 @@ test "a card isn't labeled as a volume" with scenarios {
   })
 }
 
+fn all_files() -> Map<Text, List<u8>> { main_host().edit_disk(disk => disk.files) }
+
+// Card a has been scanned, and the others haven't.
+fn with_more_cards(scene: fn()) {
+  with_drives(() => {
+    _ = output_of("scan A001 a")
+    write_file("c/DCIM/100MEDIA/C1.MP4", "okada ride")
+    write_file("d/A001_01071200_C001.braw", "lagoon")
+    write_file("e/ZOOM0001.WAV", "drums")
+    scene()
+  })
+}
+
+test "no label is put anywhere on a card" with scenarios {
+  with_more_cards(() => {
+    main_host().edit_disk(disk => for card in ["a", "c", "d"] { disk.folders["{card}/NEW"] = true })
+    before = all_files()
+    for folder in ["a/CLIP", "a/NEW", "c/DCIM", "c/DCIM/100MEDIA", "c/NEW", "d", "d/NEW", "e"] {
+      expect_refusal("register Z --disk toshiba -d {folder}", "looks like a card")
+    }
+
+    expect all_files() == before
+  })
+}
+
+test "no command keeps its records on a card" with scenarios {
+  with_more_cards(() => {
+    project = each("c", "c/film", "c/DCIM/new/film", "d/film", "e/film", "a/film")
+    if project == "a/film" {
+      write_file("a/film/cards.json", read_file("film/cards.json") else "")
+    }
+
+    before = all_files()
+    for command in ["register X --disk lacie -d x", "scan A002 b", "join A:1 A:2", "split A:1"] {
+      expect_refusal("CARDCLEAR_PROJECT={project} {command}", "looks like a card")
+    }
+
+    expect all_files() == before
+    expect not main_host().edit_disk(disk => disk.is_folder("c/film") or disk.is_folder("d/film"))
+  })
+}
+
+test "the records may be in a home folder or on a volume, though it has a DCIM" with scenarios {
+  with_cards(() => {
+    write_file("c/DCIM/phone.jpg", "selfie")
+    _ = output_of("HOME=/here/c CARDCLEAR_PROJECT=c/home scan A001 a")
+    _ = output_of("CARDCLEAR_PROJECT=c/film register C --disk lacie -d c --not-a-card")
+    _ = output_of("CARDCLEAR_PROJECT=c/film scan A001 a")
+  })
+}
+
 fn copy_b_by_hand(folder: Str) {
   write_file("{folder}/renamed.mp4", "wedding ends")
   write_file("{folder}/INDEX.XML", "index")

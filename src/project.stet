@@ -4,6 +4,7 @@ import json { Json }
 import ./catalog { Catalog }
 import ./refusal { Refusal }
 import ./register { Register }
+import ./surroundings { refuse_project_on_card }
 
 pub fn load_catalog(project: Path) -> Catalog {
   catalog = load("{project}/cards.json", Catalog.new())
@@ -35,6 +36,10 @@ fn update<T: Json + Owned>(
   take empty: T,
   change: fn(edit T) fails Refusal,
 ) {
+  claim before io.make_folders(folder, _) { refuse_project_on_card(project: folder) returned _ }
+  claim before io.save(_, _, _) { refuse_project_on_card(project) returned _ }
+
+  refuse_project_on_card(project, load_catalog(project).listings)
   io.make_folders(project)
   _lock = io.lock("{project}/")
   var records = load(file, empty)

@@ -67,7 +67,7 @@ pub fn register_volume(
   folder: Path,
   is_not_a_card: Bool,
 ) -> Status {
-  id = give_label(io.Folder.open_to_edit(folder), load_catalog(project).listings, is_not_a_card)
+  id = give_label(folder, load_catalog(project).listings, is_not_a_card)
   change_register(project, volumes => volumes.enter(Volume { id, name, disk }))
   for volume in load_register(project).volumes {
     say("Volume {volume.name} is on disk {volume.disk}.")

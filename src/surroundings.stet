@@ -3,6 +3,7 @@ import io
 import settings
 import ./cameras { is_card_top }
 import ./catalog { Listing }
+import ./label { label_file }
 import ./refusal { Refusal }
 
 // A verdict on part of a card would pass for one on all of it.
@@ -23,6 +24,30 @@ pub fn refuse_part_of_card(
         + "If it really is all of one, add --whole-card"
     )
   }
+}
+
+// Names the card that this folder seems to be inside.
+pub fn card_above(folder: Path, listings: [Listing]) -> Text? {
+  highest_above(folder, above => holds_card(above, listings))
+}
+
+// A registered volume is known not to be a card, so the project may be kept on one.
+pub fn refuse_project_on_card(project: Path, listings: [Listing]) {
+  folder = nearest_existing(project)
+  card = if is_unregistered_card(folder, listings) {
+    io.real_path(folder)
+  } else {
+    highest_above(folder, above => is_unregistered_card(above, listings)) else return
+  }
+
+  fail Refusal(
+    "the project's folder, {project}, is in {card}, which looks like a card. "
+      + "Set CARDCLEAR_PROJECT to another, or if that's a drive, register it with --not-a-card"
+  )
+}
+
+fn is_unregistered_card(folder: Path, listings: [Listing]) -> Bool {
+  holds_card(folder, listings) and not io.exists("{folder}/{label_file}")
 }
 
 // Names the highest folder above this one, on the same file system, that passes the test.

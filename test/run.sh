@@ -68,6 +68,15 @@ for part in c/DCIM shortcut; do
   expect_text err 'part of a card'
 done
 
+mkdir d
+echo 'lagoon' > d/A001_01071200_C001.braw
+describe c d > more_cards_before
+for folder in c/DCIM shortcut d; do
+  expect_exit 2 "$PROGRAM" register Z --disk toshiba -d "$folder"
+  expect_exit 2 env CARDCLEAR_PROJECT="$folder/film" "$PROGRAM" register X --disk lacie -d x
+done
+describe c d | diff more_cards_before -
+
 expect_exit 2 "$PROGRAM" scan A003 missing
 expect_text err 'no such file or folder'
 
