@@ -103,7 +103,7 @@ data NoGoodSource {}
 
 fn take_step(step: Step, jobs: [Job], readers: Map<Size, Card>, edit drives: List<Drive>) {
   item = step.item
-  if step.action is :move(from) { return drives[step.target].move_home(from, item) }
+  if step.action is :move(from) and drives[step.target].move_home(from, item) { return }
 
   // Drives are tried first, since they're usually faster than cards.
   for from in 0..drives.size {

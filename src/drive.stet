@@ -6,7 +6,7 @@ import ./content { Content, Stamp, read_content, read_head }
 import ./layout { Item, own_folder }
 import ./register { Volume }
 import ./report { warn }
-import ./transfer { deliver, partial_folder, with_folders_above }
+import ./transfer { aside_folder, deliver, partial_folder, with_folders_above }
 
 // `stamp` is from just before the file was read.
 data VerifiedCopy { path: Text, stamp: Stamp }
@@ -66,15 +66,47 @@ fn may_hold_copies(folder: Str) -> Bool {
 }
 
 pub fn Drive.receive(edit self, source: io.File, item: Item) {
-  stamp = deliver(source, item.content, @folder, item.home)
-  @copies.get_or_insert(item.content, []).push(VerifiedCopy { path: item.home, stamp })
+  displaced = @forget_file(item.home)
+  delivery = deliver(source, item.content, @folder, item.home)
+  @follow(displaced, delivery.aside)
+  @copies.get_or_insert(item.content, [])
+    .push(VerifiedCopy { path: item.home, stamp: delivery.stamp })
 }
 
-pub fn Drive.move_home(edit self, from: Str, item: Item) {
-  transfer.move_home(@folder, from, item.home)
-  edit copies = @copies.get(item.content) else return
+// Returns false if there's no longer a verified copy to move.
+pub fn Drive.move_home(edit self, planned: Str, item: Item) -> Bool {
+  // An earlier step may have found this copy in its way.
+  paths = @paths_of(item.content)
+  from = paths.first_where(path => path == planned)
+    else paths.first_where(path => path.starts_with("{aside_folder}/"))
+    else return false
+
+  displaced = @forget_file(item.home)
+  @follow(displaced, transfer.move_home(@folder, from, item.home))
+  edit copies = @copies.get(item.content) else panic("its copy was just found")
   for edit found in copies {
     if found.path == from { found.path = item.home }
+  }
+
+  true
+}
+
+// What's in the way may be a good copy of other footage. It's forgotten before its name is reused,
+// so that the new file can't pass for it, whatever fails.
+fn Drive.forget_file(edit self, path: Str) -> (Content, VerifiedCopy)? {
+  if not @folder.exists(path) { return none }
+  displaced = try @copies
+    .filter_map(
+      (content, copies) => (copy content, copy try copies.first_where(found => found.path == path))
+    )
+    .first()
+  @forget(displaced.0, path)
+  displaced
+}
+
+fn Drive.follow(edit self, displaced: (Content, VerifiedCopy)?, aside: Text?) {
+  if displaced is some((content, found)) and aside is some(path) {
+    @copies.get_or_insert(content, []).push(VerifiedCopy { ..found, path })
   }
 }
 

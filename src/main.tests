@@ -462,6 +462,33 @@ test "a damaged copy is set aside, and replaced from the other disk" with scenar
   })
 }
 
+test "pieces that have swapped names are put back in order" with scenarios {
+  with_drives(() => {
+    // A camera cuts a take into pieces of one size, so their sizes and times may not tell them
+    // apart.
+    write_file("b/CLIP/C0001.MP4", "wedding, other half")
+    scan_both()
+    _ = output_of(join_wedding)
+    _ = output_of("copy a b -d x -d y")
+    for volume in ["x", "y"] {
+      pieces = all_files().keys().filter(path => path.starts_with("{volume}/cardclear/takes/"))
+      [first, second] = pieces.sorted() else panic("the take has two pieces")
+      main_host().edit_disk(disk => {
+        disk.files[first] = "wedding, other half".bytes
+        disk.files[second] = "wedding, first half".bytes
+      })
+    }
+
+    expect run_command("copy -d x -d y").exit_code == 3
+    for volume in ["x", "y"] {
+      expect files_in("{volume}/cardclear/takes") == [
+        "A001-C0002/01_A001_C0002.MP4 = wedding, first half",
+        "A001-C0002/02_A002_C0001.MP4 = wedding, other half",
+      ]
+    }
+  })
+}
+
 test "new footage with the old names, sizes and times isn't cleared" with scenarios {
   with_drives(() => {
     _ = output_of("scan A002 b")

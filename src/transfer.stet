@@ -7,11 +7,14 @@ import ./layout { own_folder, takes_folder }
 import ./report { warn }
 
 pub const partial_folder = "{own_folder}/partial"
-const aside_folder = "{own_folder}/set-aside"
+pub const aside_folder = "{own_folder}/set-aside"
 const chunk_bytes = 1 << 20
 
 // What was read back isn't what was listed.
 pub data Mismatch {}
+
+// `aside` is where a file that was in the way has gone.
+pub data Delivery { stamp: Stamp, aside: Text? }
 
 fn partial_path(content: Content) -> Text { "{partial_folder}/{content.sha256}" }
 
@@ -36,7 +39,7 @@ pub fn deliver(
   volume: io.Folder,
   home: Str,
   checkpoint_bytes: Size = 256 << 20,
-) -> Stamp {
+) -> Delivery {
   // A file gets its name only after it has been flushed, and has read back as the listed footage.
   claim before put_in_place(_, _, _) {
     write_partial returned _ and last read_content returned found and found == content
@@ -57,8 +60,7 @@ pub fn deliver(
     stamp = Stamp.of(written.stat())
     if read_content(written) == content {
       make_folder(volume, folder_of(home))
-      put_in_place(volume, partial_path(content), home)
-      return stamp
+      return Delivery { stamp, aside: put_in_place(volume, partial_path(content), home) }
     }
 
     discard_partial(volume, content)
@@ -113,27 +115,33 @@ fn discard_partial(volume: io.Folder, content: Content) {
 }
 
 // The card may have been wiped by now, so every folder on the way is made durable first.
-pub fn move_home(volume: io.Folder, from: Str, home: Str) {
+pub fn move_home(volume: io.Folder, from: Str, home: Str) -> Text? {
   make_folder(volume, folder_of(home))
   volume.sync_all(with_folders_above(folder_of(home)))
-  put_in_place(volume, from, home)
+  aside = put_in_place(volume, from, home)
   if folder_of(folder_of(from)) == takes_folder {
     _ = volume.remove_folder_if_empty(folder_of(from))
   }
+
+  aside
+}
+
+// Returns where a file that was in the way has gone.
+fn put_in_place(volume: io.Folder, from: Str, home: Str) -> Text? {
+  aside = if volume.exists(home) { set_aside(volume, home) } else { none }
+  volume.rename_new(from, home)
+  aside
 }
 
 // A file that's in the way is damaged or has been edited. It may still be of use, so it's kept.
-fn put_in_place(volume: io.Folder, from: Str, home: Str) {
-  if volume.exists(home) {
-    volume.make_folders(aside_folder)
-    var number = 1
-    while volume.exists("{aside_folder}/{number}_{file_name(home)}") { number += 1 }
-    aside = "{aside_folder}/{number}_{file_name(home)}"
-    volume.rename_new(home, aside)
-    warn("{volume.name_of(home)} failed its check, and is now {volume.name_of(aside)}")
-  }
-
-  volume.rename_new(from, home)
+fn set_aside(volume: io.Folder, path: Str) -> Text {
+  volume.make_folders(aside_folder)
+  var number = 1
+  while volume.exists("{aside_folder}/{number}_{file_name(path)}") { number += 1 }
+  aside = "{aside_folder}/{number}_{file_name(path)}"
+  volume.rename_new(path, aside)
+  warn("{volume.name_of(path)} failed its check, and is now {volume.name_of(aside)}")
+  aside
 }
 
 // `make_folders` would flush the disk each time.

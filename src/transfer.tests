@@ -32,7 +32,7 @@ test "each file that's in the way is kept" {
 test "a take's old folder goes once its last piece has moved" {
   for name in ["1", "2"] { Fs.files["x/cardclear/takes/old/{name}"] = name.bytes }
   for name in ["1", "2"] {
-    move_home(
+    _ = move_home(
       io.Folder.open_to_edit("x"),
       "cardclear/takes/old/{name}",
       "cardclear/takes/new/{name}",
