@@ -69,7 +69,7 @@ fn lock_all(drives: [Drive]) -> List<io.Lock> {
 // A transfer that was interrupted on one volume may since have been made to another. One whose
 // card wasn't in a reader is kept, to be resumed.
 fn tidy(involved: [Content], drives: [Drive]) {
-  finished = involved.filter(content => drives.any(drive => not drive.paths_of(content).is_empty()))
+  finished = involved.filter(content => drives.any(drive => drive.holds(content)))
   for drive in drives {
     discard_partials(drive.folder, finished) catch e { warn(e.unquoted()) }
   }

@@ -2,14 +2,12 @@
 // remembered from earlier runs, so there's no record to disagree with the drive after a power cut.
 import io
 import system { Disk }
-import ./content { Content, Stamp, read_content, read_head }
+import ./content { Content, read_head }
 import ./layout { Item, own_folder }
 import ./register { Volume }
 import ./report { warn }
 import ./transfer { aside_folder, deliver, partial_folder, with_folders_above }
-
-// `stamp` is from just before the file was read.
-data VerifiedCopy { path: Text, stamp: Stamp }
+import ./verified { VerifiedCopy, verify }
 
 pub type Drive {
   pub readonly volume: Volume,
@@ -17,6 +15,10 @@ pub type Drive {
   pub readonly device: Int,
   copies: Map<Content, List<VerifiedCopy>> = Map(),
 }
+  // A copy counts only for the footage that was read from it, and only on the volume that has it.
+  claim every content, copies in @copies {
+    every found in copies { found.shows(content, @folder) }
+  }
 
 pub fn Drive.new(volume: Volume, take folder: io.Folder) -> Drive {
   top = folder.stat() else fail folder.error("", :missing)
@@ -28,6 +30,14 @@ pub fn Drive.free_bytes(self) -> Int {
     :ok(bytes) => bytes
     :failed(reason) => fail @folder.error("", reason)
   }
+}
+
+pub fn Drive.holds(self, content: Content) -> Bool {
+  claim result
+    == (@copies.get(content) is some(copies)
+      and any found in copies { found.shows(content, @folder) })
+
+  @copies.get(content) is some(copies) and not copies.is_empty()
 }
 
 pub fn Drive.paths_of(self, content: Content) -> List<Text> {
@@ -45,11 +55,9 @@ pub fn Drive.survey(edit self, wanted: [Content], passed_over: Set<Text>) {
     is_own_file = entry.stat.kind is :file and entry.stat.device == @device
     if not is_own_file or not sizes.has(entry.stat.size) or passed_over.has(entry.name) { continue }
     {
-      file = @folder.open(entry.name)
-      if heads.has(read_head(file)) {
-        content = read_content(file)
-        @copies.get_or_insert(content, [])
-          .push(VerifiedCopy { path: entry.name, stamp: Stamp.of(entry.stat) })
+      if heads.has(read_head(@folder.open(entry.name))) {
+        (content, found) = verify(@folder, entry.name)
+        @remember(content, found)
       }
     } catch e {
       warn(e.unquoted())
@@ -69,8 +77,7 @@ pub fn Drive.receive(edit self, source: io.File, item: Item) {
   displaced = @forget_file(item.home)
   delivery = deliver(source, item.content, @folder, item.home)
   @follow(displaced, delivery.aside)
-  @copies.get_or_insert(item.content, [])
-    .push(VerifiedCopy { path: item.home, stamp: delivery.stamp })
+  @remember(item.content, delivery.verified)
 }
 
 // Returns false if there's no longer a verified copy to move.
@@ -85,7 +92,7 @@ pub fn Drive.move_home(edit self, planned: Str, item: Item) -> Bool {
   @follow(displaced, transfer.move_home(@folder, from, item.home))
   edit copies = @copies.get(item.content) else panic("its copy was just found")
   for edit found in copies {
-    if found.path == from { found.path = item.home }
+    if found.path == from { found = found.moved_to(item.home) }
   }
 
   true
@@ -105,9 +112,17 @@ fn Drive.forget_file(edit self, path: Str) -> (Content, VerifiedCopy)? {
 }
 
 fn Drive.follow(edit self, displaced: (Content, VerifiedCopy)?, aside: Text?) {
+  proved require if displaced is some((content, found)) { found.shows(content, @folder) }
+
   if displaced is some((content, found)) and aside is some(path) {
-    @copies.get_or_insert(content, []).push(VerifiedCopy { ..found, path })
+    @remember(content, found.moved_to(path))
   }
+}
+
+fn Drive.remember(edit self, content: Content, take found: VerifiedCopy) {
+  proved require found.shows(content, @folder)
+
+  @copies.get_or_insert(content, []).push(found)
 }
 
 pub fn Drive.forget(edit self, content: Content, path: Str) {
@@ -126,16 +141,18 @@ pub fn Drive.confirm(edit self, contents: [Content]) {
   }
 
   for content in contents {
-    edit copies = @copies.get(content) else continue
-    copies = copies.filter(found => is_unchanged(@folder, found))
+    for path in @changed_paths(content) { @forget(content, path) }
   }
 }
 
-fn is_unchanged(folder: io.Folder, found: VerifiedCopy) -> Bool {
-  stat = folder.stat(found.path) catch e {
-    warn(e.unquoted())
-    return false
-  }
+fn Drive.changed_paths(self, content: Content) -> List<Text> {
+  copies = @copies.get(content) else return []
+  copies.filter(found => not is_unchanged(@folder, found)).map(found => found.path)
+}
 
-  stat is some(now) and Stamp.of(now) == found.stamp
+fn is_unchanged(folder: io.Folder, found: VerifiedCopy) -> Bool {
+  found.is_unchanged(folder) catch e {
+    warn(e.unquoted())
+    false
+  }
 }

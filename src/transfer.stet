@@ -2,9 +2,10 @@
 // files, and gets its real name only once it has been flushed to the disk and read back.
 import io
 import ./cameras { file_name }
-import ./content { Content, Stamp, read_content }
+import ./content { Content }
 import ./layout { own_folder, takes_folder }
 import ./report { warn }
+import ./verified { VerifiedCopy, verify }
 
 pub const partial_folder = "{own_folder}/partial"
 pub const aside_folder = "{own_folder}/set-aside"
@@ -14,7 +15,7 @@ const chunk_bytes = 1 << 20
 pub data Mismatch {}
 
 // `aside` is where a file that was in the way has gone.
-pub data Delivery { stamp: Stamp, aside: Text? }
+pub data Delivery { verified: VerifiedCopy, aside: Text? }
 
 fn partial_path(content: Content) -> Text { "{partial_folder}/{content.sha256}" }
 
@@ -41,11 +42,17 @@ pub fn deliver(
   checkpoint_bytes: Size = 256 << 20,
 ) -> Delivery {
   // A file gets its name only after it has been flushed, and has read back as the listed footage.
-  claim before put_in_place(_, _, _) {
-    write_partial returned _ and last read_content returned found and found == content
+  claim before put_in_place(_, from, _) {
+    write_partial returned _
+      and last verify returned read_back
+      and read_back.0 == content
+      and read_back.1.path == from
   }
 
   claim if succeeds { put_in_place returned _ }
+  claim if succeeds {
+    result.verified.shows(content, volume) and result.verified.path == home
+  }
 
   if source.size() != content.size { fail Mismatch {} }
   var start = saved_bytes(volume, content)
@@ -56,11 +63,11 @@ pub fn deliver(
       fail e
     }
 
-    written = volume.open(partial_path(content))
-    stamp = Stamp.of(written.stat())
-    if read_content(written) == content {
+    (found, written) = verify(volume, partial_path(content))
+    if found == content {
       make_folder(volume, folder_of(home))
-      return Delivery { stamp, aside: put_in_place(volume, partial_path(content), home) }
+      aside = put_in_place(volume, written.path, home)
+      return Delivery { verified: written.moved_to(home), aside }
     }
 
     discard_partial(volume, content)
