@@ -8,7 +8,7 @@ pub type DisksHolding = Map<Content, List<Text>>
 
 pub data Verdict { is_protected: Bool, unprotected: List<CardFile> }
 
-spec fn is_on_two_disks(content: Content, holding: DisksHolding) -> Bool {
+pub spec fn is_on_two_disks(content: Content, holding: DisksHolding) -> Bool {
   holding.get(content) is some(disks) and any first in disks {
     any second in disks { not is_same_name(first, second) }
   }

@@ -15,6 +15,9 @@ import ./verdict { Subject, give_verdict }
 
 pub fn copy_cards(selection: Selection) -> Status {
   claim if succeeds and result is :done | :unread { check_takes returned :done }
+  claim if succeeds and result is :done {
+    every give_verdict(_, _) returned outcome { outcome is :done }
+  }
 
   var desk = Desk.open(selection, path => io.Folder.open_to_edit(path))
   _locks = lock_all(desk.drives)

@@ -18,6 +18,10 @@ import ./verdict
 // No command can open a card without asking whether it has been given all of it.
 claim before Card.open(path) { surroundings.refuse_part_of_card(folder: path) returned _ }
 
+// There's one way to word a clearance, and it comes after the copies have been looked at again.
+claim never uses verdict.cleared_line except [verdict.announce]
+claim never uses verdict.announce except [verdict.give_verdict]
+
 // Copies camera cards onto two physical disks, and says which cards are safe to reuse.
 // Its records are kept in the folder that CARDCLEAR_PROJECT names, or else in ~/.cardclear.
 type Command =
