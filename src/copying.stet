@@ -19,6 +19,12 @@ pub fn copy_cards(selection: Selection) -> Status {
     every give_verdict(_, _) returned outcome { outcome is :done }
   }
 
+  // Only the drives are opened to be changed, and only once they're known to be apart from the
+  // cards.
+  claim before io.Folder.open_to_edit(path) {
+    selection.drives.has(path) and desk.refuse_overlaps returned _
+  }
+
   var desk = Desk.open(selection, path => io.Folder.open_to_edit(path))
   _locks = lock_all(desk.drives)
   (jobs, plan) = prepare(edit desk)

@@ -7,12 +7,14 @@ import ./copying
 import ./desk { Selection }
 import ./names { Name }
 import ./preview
+import ./project
 import ./recording
 import ./refusal { Refusal }
 import ./report { warn }
 import ./status { Status }
 import ./surroundings
 import ./takes
+import ./transfer
 import ./verdict
 
 // No command can open a card without asking whether it has been given all of it.
@@ -21,6 +23,46 @@ claim before Card.open(path) { surroundings.refuse_part_of_card(folder: path) re
 // There's one way to word a clearance, and it comes after the copies have been looked at again.
 claim never uses verdict.cleared_line except [verdict.announce]
 claim never uses verdict.announce except [verdict.give_verdict]
+
+// These are all the ways in which the program changes a file or a folder. Those in the first group
+// can't lose a file, and `update` saves only the program's records.
+claim never uses files except [
+  files.read,
+  io.Folder.open_to_edit,
+  io.Folder.lock,
+  io.Folder.sync,
+  io.Folder.sync_all,
+  io.File.sync,
+  io.Folder.make_folders,
+  io.Folder.remove_folder_if_empty,
+  io.Folder.save_new,
+  io.Folder.rename_new,
+
+  io.Folder.remove,
+  io.Folder.save,
+  io.Folder.open_to_write,
+  io.File.resize,
+  io.File.write_at,
+  project.update,
+]
+
+// Only the program's own partial files are ever removed, replaced or written to.
+claim before io.Folder.remove(_, path, _) { is_partial(path) }
+claim before io.Folder.save(_, path, _, _, _) { is_partial(path) }
+claim before io.Folder.open_to_write(_, path, _, _, _) { is_partial(path) }
+claim before io.File.resize(file, _) inside transfer.write_partial { is_opened_partial(file) }
+claim before io.File.write_at(file, _, _) inside transfer.write_partial { is_opened_partial(file) }
+
+// A file that's moved was in the program's folder, and doesn't go where it could be removed.
+claim before io.Folder.rename_new(_, from, to, _, _) {
+  from.starts_with("cardclear/") and not is_partial(to)
+}
+
+spec fn is_partial(path: Str) -> Bool { path.starts_with("cardclear/partial/") }
+
+spec fn is_opened_partial(file: io.File) -> Bool {
+  any io.Folder.open_to_write(_, _, _, _, _) returned partial { partial.name == file.name }
+}
 
 // Copies camera cards onto two physical disks, and says which cards are safe to reuse.
 // Its records are kept in the folder that CARDCLEAR_PROJECT names, or else in ~/.cardclear.

@@ -36,8 +36,9 @@ fn update<T: Json + Owned>(
   take empty: T,
   change: fn(edit T) fails Refusal,
 ) {
+  claim never uses files except [files.read, io.make_folders, io.lock, io.save]
   claim before io.make_folders(folder, _) { refuse_project_on_card(project: folder) returned _ }
-  claim before io.save(_, _, _) { refuse_project_on_card(project) returned _ }
+  claim before io.save(saved, _, _) { saved == file and refuse_project_on_card(project) returned _ }
 
   refuse_project_on_card(project, load_catalog(project).listings)
   io.make_folders(project)

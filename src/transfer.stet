@@ -135,6 +135,9 @@ pub fn move_home(volume: io.Folder, from: Str, home: Str) -> Text? {
 
 // Returns where a file that was in the way has gone.
 fn put_in_place(volume: io.Folder, from: Str, home: Str) -> Text? {
+  require from.starts_with("{own_folder}/")
+  require home.starts_with("{own_folder}/") and not home.starts_with("{partial_folder}/")
+
   aside = if volume.exists(home) { set_aside(volume, home) } else { none }
   volume.rename_new(from, home)
   aside
@@ -146,6 +149,7 @@ fn set_aside(volume: io.Folder, path: Str) -> Text {
   var number = 1
   while volume.exists("{aside_folder}/{number}_{file_name(path)}") { number += 1 }
   aside = "{aside_folder}/{number}_{file_name(path)}"
+  prove aside.bytes[own_folder.size + 1] == 's'  // So it isn't among the partial files.
   volume.rename_new(path, aside)
   warn("{volume.name_of(path)} failed its check, and is now {volume.name_of(aside)}")
   aside

@@ -35,6 +35,9 @@ pub fn give_verdicts(selection: Selection) -> Status {
     every give_verdict(_, _) returned outcome { outcome is :done }
   }
 
+  // The drives are opened to edit only so that they can be flushed.
+  claim never uses files except [files.read, io.Folder.open_to_edit, io.Folder.sync_all]
+
   var desk = Desk.open(selection, path => io.Folder.open_to_edit(path))
   var subjects = List<Subject>()
   for card in desk.cards { subjects.push(Subject.of_card(card, desk.catalog)) }
