@@ -4,6 +4,7 @@ import server/scenarios {
   CommandResult, check_all_or_nothing, check_concurrent, main_host, power_loss, read_file,
   remove_file, run_command, write_file,
 }
+import ./day
 import ./samples { sample_stream }
 
 const two_cards: [(Str, [u8])] = [
@@ -601,4 +602,9 @@ test "a copy that goes bad as it's being used stops counting, and the card is us
       expect result.stdout.ends_with("  CLIP/C0001.MP4: only on disk seagate\n")
     }
   })
+}
+
+test "every rule holds through a day of work" (turns: day.Turns) with scenarios {
+  set_time_limit(120s)
+  scenarios.run(main, autostart: false, settings: ["CARDCLEAR_PROJECT=film"], () => day.play(turns))
 }
