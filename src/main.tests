@@ -211,6 +211,48 @@ test "copies count by their contents, and only on different disks" with scenario
   })
 }
 
+// It may not have been flushed, and the next copy would remove it.
+test "an interrupted transfer isn't a copy, even with all of its bytes" with scenarios {
+  with_drives(() => {
+    for folder in ["x", "y/cardclear/partial"] { copy_b_by_hand(folder) }
+    result = run_command("verdict b -d x -d y")
+    expect result.exit_code == 1 and result.stdout.count(": only on disk lacie\n") == 2
+  })
+}
+
+test "a copy that differs only in its last byte doesn't count" with scenarios {
+  with_drives(() => {
+    for (folder, last) in [("c", "1"), ("x", "1"), ("y", "2")] {
+      write_file("{folder}/C1.MP4", concat(["x".repeat(70_000), last]))
+    }
+
+    result = run_command("verdict c -d x -d y")
+    expect result.exit_code == 1 and result.stdout.ends_with("  C1.MP4: only on disk lacie\n")
+  })
+}
+
+test "a card that gains a clip as it's being read isn't cleared" with scenarios {
+  with_drives(() => {
+    for folder in ["x", "y"] { copy_b_by_hand(folder) }
+
+    // The clip arrives later each time, until it's too late to be read with the others.
+    var was_noticed = false, operation = 0
+    while not was_noticed {
+      operation += 1
+      (result, _) = sim.pause_at_file_operation(
+        operation,
+        1m,
+        () => run_command("verdict b -d x -d y"),
+        _ => write_file("b/CLIP/C0002.MP4", "palace scene"),
+      )
+
+      remove_file("b/CLIP/C0002.MP4")
+      expect result.exit_code == 1 and not result.stdout.contains("CLEARED")
+      was_noticed = result.stdout.contains("it changed while it was being read")
+    }
+  })
+}
+
 test "a listing alone never clears a card" with scenarios {
   with_drives(() => {
     _ = output_of("scan A002 b")
