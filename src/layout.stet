@@ -64,8 +64,12 @@ fn card_folder(listing: Listing) -> Text {
 
 // Some software finds a take's pieces by the camera's names, so those are kept if they sort right.
 fn gather(take items: List<Item>) -> Bundle {
-  mark = fingerprint(items.map(item => item.content.sha256))
-  folder = "{takes_folder}/{items[0].card}-{split_name(items[0].path).0}-{mark}"
+  // Every piece is there, in the take's order, and has its home in the take's folder.
+  claim result.items.size == (old items).size
+  claim every at in 0..result.items.size { result.items[at].content == (old items)[at].content }
+  claim every item in result.items { item.home.starts_with("{take_folder(old items)}/") }
+
+  folder = take_folder(items)
   keeps_names = every at in 1..items.size {
     sorts_before(file_name(items[at - 1].path), file_name(items[at].path))
   }
@@ -77,6 +81,11 @@ fn gather(take items: List<Item>) -> Bundle {
   }
 
   Bundle { kind: :spanned_take, items }
+}
+
+fn take_folder(items: [Item]) -> Text {
+  mark = fingerprint(items.map(item => item.content.sha256))
+  "{takes_folder}/{items[0].card}-{split_name(items[0].path).0}-{mark}"
 }
 
 // File browsers differ on whether case counts.

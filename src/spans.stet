@@ -17,6 +17,9 @@ pub Spans is Json
 pub fn Spans.new() -> Spans { Spans {} }
 
 pub fn Spans.take_of(self, piece: Content) -> List<Content> {
+  claim result.has(piece)
+  claim if @takes.any(pieces => pieces.has(piece)) { @takes.has(result) } else { result == [piece] }
+
   for pieces in @takes {
     if pieces.has(piece) { return pieces }
   }
@@ -44,6 +47,12 @@ pub fn Spans.join(edit self, before: Content, after: Content) {
 
   claim if fails { @takes == old @takes }
 
+  // The end of one take can always be joined to the start of another.
+  claim succeeds
+    == ((old self).take_of(before).last() == before
+      and (old self).take_of(after).first() == after
+      and not (old self).take_of(before).has(after))
+
   (first, second) = (@take_of(before), @take_of(after))
   if first.has(after) { fail JoinProblem.same_take }
   if first.last() != before { fail JoinProblem.has_next }
@@ -54,10 +63,17 @@ pub fn Spans.join(edit self, before: Content, after: Content) {
 
 // Makes this piece the start of a take.
 pub fn Spans.split(edit self, piece: Content) {
+  // Both halves keep their pieces in order, and no other take is disturbed.
+  spec whole = (old self).take_of(piece)
+  claim whole.find(piece) is some(at)
+    and (at <= 1 or @takes.has(whole[..at]))
+    and (whole.size - at <= 1 or @takes.has(whole[at..]))
+
+  claim every pieces in old @takes { pieces.has(piece) or @takes.has(pieces) }
+
   pieces = @take_of(piece)
   at = pieces.find(piece) else panic("a piece is in its own take")
   @takes.retain(other => other != pieces)
-  for half in [pieces[..at], pieces[at..]] {
-    if half.size > 1 { @takes.push(half) }
-  }
+  if at > 1 { @takes.push(pieces[..at]) }
+  if pieces.size - at > 1 { @takes.push(pieces[at..]) }
 }
