@@ -4,7 +4,7 @@ import io
 import sha256
 import system { FileTime }
 
-const head_bytes = 1 << 16
+pub const head_bytes = 1 << 16
 
 // A SHA-256 digest, in lower-case hex.
 pub type Digest = Text where it.size == 64, it.bytes.all(digit => digit is '0'..='9' | 'a'..='f')

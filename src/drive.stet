@@ -2,7 +2,7 @@
 // remembered from earlier runs, so there's no record to disagree with the drive after a power cut.
 import io
 import system { Disk }
-import ./content { Content, read_head }
+import ./content { Content, head_bytes, read_head }
 import ./layout { Item, own_folder }
 import ./register { Volume }
 import ./report { warn }
@@ -55,9 +55,9 @@ pub fn Drive.survey(edit self, wanted: [Content], passed_over: Set<Text>) {
     is_own_file = entry.stat.kind is :file and entry.stat.device == @device
     if not is_own_file or not sizes.has(entry.stat.size) or passed_over.has(entry.name) { continue }
     {
-      if heads.has(read_head(@folder.open(entry.name))) {
+      if entry.stat.size <= head_bytes or heads.has(read_head(@folder.open(entry.name))) {
         (content, found) = verify(@folder, entry.name)
-        @remember(content, found)
+        if heads.has(content.head) { @remember(content, found) }
       }
     } catch e {
       warn(e.unquoted())
