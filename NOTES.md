@@ -10,6 +10,9 @@
 - **Must a card wait for the rest of its take?** Here it needn't, so that cards are freed early. Its
   piece is moved in beside the others when they arrive. Until then, `copy` clears the card but exits
   with 1, if the take is known to have another piece.
+- **What counts as a card?** The spec doesn't say. Here it's the top of a volume. A plain folder
+  will do if it's on the same file system as the project or a drive, and isn't inside one that looks
+  like a card. Any other takes `--whole-card`.
 
 ## Rules that must always hold
 1. My card is cleared only when every file on it has verified copies on two different physical
@@ -37,8 +40,9 @@
 - Pieces are joined without asking only if their files' times are within six hours.
 - An interrupted file resumes from its last whole 256 MiB. The finished copies are read again first.
 - A power cut during a move can leave a piece under its old name as well as its new one.
-- A folder is taken for part of a card if one above it has a camera's folders, a BRAW clip, clips and
-  at most one other name, or all of a listed card's files. The home folder and those above it never are.
+- A folder is taken for part of a card if one above it has a camera's folders, a BRAW clip, clips
+  and at most one other name, or all of a listed card's files. The home folder and those above it
+  never are.
 - `register` refuses a folder that's part of a card, or has a camera's folders, a clip or a listed
   card's names at its top, unless it's given `--not-a-card`.
 - Records aren't saved in a card or part of one, unless that folder is a registered volume.
