@@ -83,16 +83,18 @@ test "part of a card is listed only with --salvage" with scenarios {
   })
 }
 
+// Gives the folder a file system of its own.
+fn mount(folder: Str) {
+  main_host().edit_disk(disk => {
+    disk.folders[folder] = true
+    disk.mount(folder)
+  })
+}
+
 // Volumes X and X2 share a disk.
 fn with_drives(scene: fn()) {
   with_cards(() => {
-    main_host().edit_disk(
-      disk => for folder in ["x", "x2", "y"] {
-        disk.folders[folder] = true
-        disk.mount(folder)
-      }
-    )
-
+    for folder in ["x", "x2", "y"] { mount(folder) }
     _ = output_of("register X --disk lacie -d x")
     _ = output_of("register X2 --disk LaCie -d x2")
     _ = output_of("register Y --disk seagate -d y")
@@ -109,6 +111,42 @@ test "registering a volume again corrects it, and a name is used once" with scen
       Volume Z is on disk toshiba.
 
       """
+  })
+}
+
+// A cloning tool copies the hidden label along with everything else.
+fn clone_volume(from: Str, to: Str) {
+  mount(to)
+  write_file("{to}/.cardclear-volume", read_file("{from}/.cardclear-volume") else panic("no label"))
+}
+
+test "registering a clone doesn't move its original to another disk" with scenarios {
+  with_drives(() => {
+    _ = output_of("scan A002 b")
+    clone_volume("x", "z")
+    registered = run_command("register Z --disk toshiba -d z")
+    expect not run_command("copy b -d x -d x2").stdout.contains("CLEARED")
+    expect registered.exit_code == 2 and registered.stderr.contains("labeled as volume X")
+
+    remove_file("z/.cardclear-volume")
+    _ = output_of("register Z --disk toshiba -d z")
+    expect output_of("copy b -d x -d z").ends_with(b_cleared)
+  })
+}
+
+test "a clone isn't used beside its original" with scenarios {
+  with_drives(() => {
+    _ = output_of("scan A002 b")
+    clone_volume("x", "z")  // For all that the program knows, z is on y's disk.
+    expect_refusal("{each("plan", "copy", "verdict")} b -d z -d x -d y", "both labeled as volume X")
+  })
+}
+
+test "a disk that's mounted at a volume's cardclear folder doesn't pass for it" with scenarios {
+  with_drives(() => {
+    _ = output_of("scan A002 b")
+    mount("x/cardclear")  // This may be y's disk too.
+    expect_refusal("copy b -d x -d y", "x/cardclear is on another file system")
   })
 }
 
@@ -190,11 +228,7 @@ test "copies count by their contents, and only on different disks" with scenario
       copy_b_by_hand(folder)
     }
 
-    main_host().edit_disk(disk => {
-      disk.folders["y/mounted"] = true
-      disk.mount("y/mounted")
-    })
-
+    mount("y/mounted")
     write_file("y/CLIP/C0001.MP4", "market scene")
     expect run_command("verdict b -d x -d x2 -d y") == CommandResult {
       exit_code: 1,
@@ -273,12 +307,7 @@ test "a folder inside a card is never taken for the card" with scenarios {
     (part, is_mounted) = each(("DCIM", false), ("DCIM/100MEDIA", false), ("REEL", true))
     for folder in ["c/{part}", "x", "y"] { write_file("{folder}/C1.MP4", "market") }
     write_file("c/OTHER/C2.MP4", "palace")
-    if is_mounted {
-      main_host().edit_disk(disk => {
-        disk.folders["c"] = true
-        disk.mount("c")
-      })
-    }
+    if is_mounted { mount("c") }
 
     advice = "looks like part of a card. Give its top folder, /here/c."
     expect_refusal("scan C c/{part}", advice)
@@ -468,11 +497,7 @@ test "a piece whose card has gone is moved in beside the next" with scenarios {
 
 test "a take that's left in pieces isn't reported as done" with scenarios {
   with_drives(() => {
-    main_host().edit_disk(disk => {
-      disk.folders["z"] = true
-      disk.mount("z")
-    })
-
+    mount("z")
     _ = output_of("register Z --disk toshiba -d z")
     scan_both()
     _ = output_of("copy a -d x -d y")
