@@ -30,6 +30,9 @@ pub data Desk {
 }
 
 pub fn Desk.open(selection: Selection, open_drive: fn(Path) -> io.Folder fails io.Error) -> Desk {
+  // No two drives take their disk from one entry in the register, which can be right for only one.
+  claim if succeeds { are_distinct(result.drives) }
+
   refuse_overlaps(selection)
   catalog = load_catalog(selection.project)
   register = load_register(selection.project)
@@ -51,6 +54,12 @@ pub fn Desk.open(selection: Selection, open_drive: fn(Path) -> io.Folder fails i
 
   if not selection.trusts_register { refuse_shared_devices(cards, drives) }
   Desk { catalog, bundles: lay_out(catalog), cards, absent, drives }
+}
+
+spec fn are_distinct(drives: [Drive]) -> Bool {
+  every at in 0..drives.size {
+    every earlier in 0..at { drives[earlier].volume.id != drives[at].volume.id }
+  }
 }
 
 // Finds and verifies the copies of these contents. Other footage's homes are passed over, so that

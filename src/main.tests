@@ -150,6 +150,17 @@ test "a disk that's mounted at a volume's cardclear folder doesn't pass for it" 
   })
 }
 
+test "wherever another disk is mounted, a verdict upholds what a copy cleared" with scenarios {
+  with_drives(() => {
+    _ = output_of("scan A002 b")
+    mount(
+      "x/{each("cardclear", "cardclear/partial", "cardclear/cards", "cardclear/takes", "mine")}"
+    )
+    expect run_command("copy b -d x -d y").stdout.contains("CLEARED")
+      == run_command("verdict b -d x -d y").stdout.contains("CLEARED")
+  })
+}
+
 test "a card isn't labeled as a volume" with scenarios {
   with_cards(() => {
     write_file("c/DCIM/100GOPRO/GX010001.MP4", "okada ride")

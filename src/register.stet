@@ -18,6 +18,12 @@ pub fn Register.find(self, id: Str) -> read Volume? {
 
 // Adds a volume, or corrects its name and its disk.
 pub fn Register.enter(edit self, take volume: Volume) {
+  // A volume stays on its disk unless the editor names it.
+  claim every was in old @volumes {
+    is_same_name(was.name, (old volume).name)
+      or any now in @volumes { now.id == was.id and is_same_name(now.disk, was.disk) }
+  }
+
   if @volumes.any(other => other.id != volume.id and is_same_name(other.name, volume.name)) {
     fail Refusal("another volume is already called {volume.name}")
   }
