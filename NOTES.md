@@ -45,5 +45,7 @@
   never are.
 - `register` refuses a folder that's part of a card, or has a camera's folders, a clip or a listed
   card's names at its top, unless it's given `--not-a-card`.
+- `register` refuses to change both the name and the disk of a labeled folder, which may be a clone.
+- Two drives with one label are refused, and so is one whose `cardclear` folder is another mount.
 - Records aren't saved in a card or part of one, unless that folder is a registered volume.
 - Only one `copy` can use a volume at a time. A second is refused.

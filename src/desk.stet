@@ -5,10 +5,11 @@ import ./catalog { Catalog, Listing }
 import ./content { Content }
 import ./drive { Drive }
 import ./label { read_label }
-import ./layout { Bundle, lay_out }
+import ./layout { Bundle, lay_out, own_folder }
 import ./names { Name, is_same_name }
 import ./project { load_catalog, load_register }
 import ./refusal { Refusal }
+import ./register { clone_advice }
 import ./surroundings { refuse_part_of_card }
 
 pub data Selection {
@@ -45,11 +46,21 @@ pub fn Desk.open(selection: Selection, open_drive: fn(Path) -> io.Folder fails i
   }
 
   for path in selection.drives {
+    invariant are_distinct(drives)
+
     folder = open_drive(path)
     id = read_label(folder)
       else fail Refusal("{path} isn't a registered volume. Is its drive plugged in?")
     volume = register.find(id) else fail Refusal("{path} isn't in this project's register")
-    drives.push(Drive(volume, folder))
+    if drives.first_where(other => other.volume.id == volume.id) is some(twin) {
+      fail Refusal(
+        "{twin.folder.name} and {path} are both labeled as volume {volume.name}. {clone_advice}"
+      )
+    }
+
+    drive = Drive(volume, folder)
+    refuse_mount_inside(drive)
+    drives.push(drive)
   }
 
   if not selection.trusts_register { refuse_shared_devices(cards, drives) }
@@ -100,6 +111,16 @@ fn refuse_overlaps(selection: Selection) {
         )
       }
     }
+  }
+}
+
+// New copies would go to a disk that the register knows nothing of. A mount lower down can't take
+// any, since a file can't be renamed from one file system to another.
+fn refuse_mount_inside(drive: Drive) {
+  if drive.folder.stat(own_folder) is some(inside) and inside.device != drive.device {
+    fail Refusal(
+      "{drive.folder.name_of(own_folder)} is on another file system than volume {drive.volume.name}"
+    )
   }
 }
 

@@ -105,6 +105,7 @@ fn with_drives(scene: fn()) {
 test "registering a volume again corrects it, and a name is used once" with scenarios {
   with_drives(() => {
     expect_refusal("register X --disk seagate -d y", "already called X")
+    _ = output_of("register Z --disk lacie -d x2")
     expect output_of("register Z --disk toshiba -d x2") == """
       Volume X is on disk lacie.
       Volume Y is on disk seagate.
