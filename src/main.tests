@@ -507,6 +507,15 @@ test "a piece whose card has gone is moved in beside the next" with scenarios {
   })
 }
 
+test "the editor's copy of a piece stays put, even in the cardclear folder" with scenarios {
+  with_second_card(() => {
+    write_file("x/cardclear/best/vows.mp4", "wedding, first half")
+    _ = output_of("copy b -d x -d y")
+    expect read_file("x/cardclear/best/vows.mp4") == "wedding, first half"
+    expect_all_copied(spare: "best/vows.mp4 = wedding, first half")
+  })
+}
+
 test "a take that's left in pieces isn't reported as done" with scenarios {
   with_drives(() => {
     mount("z")
