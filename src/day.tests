@@ -21,9 +21,15 @@ pub type Event =
   | shoot(Reader, is_wiped: Bool, is_scanned: Bool)
   | join(Pick, Pick)
   | split(Pick)
-  | drag(Reader, Volume)  // The editor copies a card by hand.
+  | drag(Reader, Volume, Shelf)  // The editor copies a card by hand.
   | damage(Volume, Pick, Damage)
   | cut_power(Changes)  // The next command is a copy that's cut short, and then run again.
+
+pub table Shelf | folder: Str {
+  top           | "mine"
+  programs      | "cardclear/mine"
+  among_cards   | "cardclear/cards/mine"
+}
 
 pub type Damage = garble | shorten | delete | move_out | swap(Pick)
 
@@ -140,8 +146,8 @@ fn Day.live_through(edit self, event: Event) {
       expect keep_records("split {clip.title}") == 0
       @links.retain(link => link.1 != clip.text)
     }
-    :drag(reader, volume) => for text in below(all_files(), reader.name).values() {
-      write_file("{volume.name}/mine/{text}", text)
+    :drag(reader, volume, shelf) => for text in below(all_files(), reader.name).values() {
+      write_file("{volume.name}/{shelf.folder}/{text}", text)
     }
     :damage(volume, pick, damage) => @damage(volume, pick, damage)
     :cut_power(_) => {}
@@ -281,6 +287,7 @@ fn Day.work(self, verb: Verb, readers: [Reader], volumes: [Volume]) {
 fn expect_no_harm(before: Files, after: Files, volumes: [Volume]) {
   for path in before.keys() + after.keys() {
     is_programs = volumes.any(volume => path.starts_with("{volume.name}/cardclear/"))
+      and not path.contains("/mine/")
     if not is_programs { expect after.get(path) == before.get(path) }
   }
 
