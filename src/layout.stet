@@ -9,7 +9,8 @@ pub const own_folder = "cardclear"
 pub const takes_folder = "{own_folder}/takes"
 
 // A file to be kept. `card` and `path` say where it was first seen, and `home` where it belongs.
-pub data Item { card: Text, path: Text, content: Content, home: Text }
+// `card_home` is its place in its card's folder, which is its home unless it's a piece of a take.
+pub data Item { card: Text, path: Text, content: Content, home: Text, card_home: Text }
 
 pub fn Item.title(self) -> Text { "{@card}:{@path}" }
 
@@ -32,13 +33,8 @@ pub fn lay_out(catalog: Catalog) -> List<Bundle> {
     folder = card_folder(listing)
     for file in listing.files {
       content = file.content
-      item = Item {
-        card: copy listing.name,
-        path: file.path,
-        content,
-        home: "{folder}/{file.path}",
-      }
-
+      home = "{folder}/{file.path}"
+      item = Item { card: copy listing.name, path: file.path, content, home, card_home: home }
       if not spanned.has(content) and (content.size == 0 or not is_footage(file.path)) {
         bundles.push(Bundle { kind: :sidecar, items: [item] })
       } else if not footage.has(content) {

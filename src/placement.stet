@@ -1,7 +1,8 @@
 // Chooses the volumes that each bundle goes on.
 import ./content { Content }
-import ./layout { Bundle, BundleKind, Item, own_folder, takes_folder }
+import ./layout { Bundle, BundleKind, Item, takes_folder }
 import ./names { is_same_name }
+import ./transfer { aside_folder }
 
 // A connected volume. `copies` has the paths of its verified copies, and `started` the bytes that
 // an interrupted transfer has already saved.
@@ -20,12 +21,22 @@ pub fn Target.action_for(self, item: Item, kind: BundleKind) -> Action? {
   paths = @copies.get(item.content) else return transfer
   if paths.has(item.home) { return none }
 
-  // A copy that the editor made is never moved, since an edit may link to it.
   match kind {
     :sidecar => transfer
     :clip => move_within(takes_folder, paths)
-    :spanned_take => move_within(own_folder, paths) else transfer
+    :spanned_take => move_own(item, paths) else transfer
   }
+}
+
+// A copy that the editor made is never moved, since an edit may link to it.
+fn move_own(item: Item, paths: [Text]) -> Action? {
+  own = paths.first_where(path => {
+    path == item.card_home
+      or path.starts_with("{takes_folder}/")
+      or path.starts_with("{aside_folder}/")
+  })
+
+  Action.move(try own)
 }
 
 fn move_within(folder: Str, paths: [Text]) -> Action? {

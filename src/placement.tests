@@ -27,7 +27,7 @@ test "a card is spread over volumes if it has to be, but a take isn't" {
 
 test "a take goes where its first piece is" {
   copies: Map<Content, List<Text>> =
-    Map.of_pairs([(sample_content("abc"), ["cardclear/cards/A/C1.MP4"])])
+    Map.of_pairs([(sample_content("abc"), ["cardclear/cards/A/abc"])])
   targets = [
     Target { disk: "a", free: 90 },
     Target { disk: "b", free: 80 },

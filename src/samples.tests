@@ -13,8 +13,11 @@ pub fn sample_file(path: Str, text: Str, minute: Int = 0) -> CardFile {
 }
 
 pub fn sample_bundle(pieces: [Str]) -> Bundle {
-  items =
-    pieces.map(text => Item { card: "A", path: text, content: sample_content(text), home: text })
+  items = pieces.map(text => {
+    card_home = "cardclear/cards/A/{text}"
+    Item { card: "A", path: text, content: sample_content(text), home: text, card_home }
+  })
+
   Bundle { kind: if pieces.size == 1 { :clip } else { :spanned_take }, items }
 }
 
