@@ -551,6 +551,28 @@ test "a damaged copy is set aside, and replaced from the other disk" with scenar
   })
 }
 
+test "a damaged clip is replaced, though the editor has a good copy on that volume" with scenarios {
+  with_drives(() => {
+    _ = output_of("scan A002 b")
+    home = output_of("copy b -d x -d y").lines()[0].cut_last(':').1 else ""
+    copy_b_by_hand("x/mine")
+    write_file("x/{home}", "wedding endz")
+    expect run_command("copy b -d x -d y").stderr.contains("failed its check")
+    expect read_file("x/{home}") == "wedding ends"
+  })
+}
+
+test "a good clip isn't left among the copies that failed" with scenarios {
+  with_drives(() => {
+    _ = output_of("scan A002 b")
+    home = output_of("copy b -d x -d y").lines()[0].cut_last(':').1 else ""
+    remove_file("x/{home}")
+    write_file("x/cardclear/set-aside/1_C0001.MP4", "wedding ends")
+    expect output_of("copy b -d x -d y").ends_with(b_cleared)
+    expect read_file("x/{home}") == "wedding ends"
+  })
+}
+
 test "pieces that have swapped names are put back in order" with scenarios {
   with_drives(() => {
     // A camera cuts a take into pieces of one size, so their sizes and times may not tell them
