@@ -98,6 +98,17 @@ fn has_take(files: Files, volume: Volume, pieces: [Text]) -> Bool {
 
 data Clip { title: Text, text: Text }
 
+// Whether the editor can import this clip from its card's folder without getting something else,
+// and can empty set-aside without losing it.
+fn is_kept_well(files: Files, volume: Volume, clip: Clip) -> Bool {
+  (card, some(name)) = clip.title.cut(':') else panic("a title is CARD:FILE")
+  kept = kept_on(files, volume)
+  kept.any((path, text) => text == clip.text and not path.contains("/set-aside/"))
+    and kept.all((path, text) => {
+      text == clip.text or not path.contains("/cards/{card}-") or not path.ends_with("/{name}")
+    })
+}
+
 type Day {
   clips_shot: Int = 0,
   listed_cards: List<Files> = [],
@@ -362,6 +373,13 @@ fn Day.expect_finished(
     takes.all(pieces => disks_where(volumes, volume => has_take(after, volume, pieces)) >= 2)
   has_two_disks = disks_where(volumes, _ => true) >= 2
   for reader in readers { expect is_cleared(result, reader) == has_two_disks }
+
+  for text in on_cards {
+    clip = @clips.first_where(listed => listed.text == text) else continue
+    if has_two_disks and @take_of(text).size == 1 {
+      expect disks_where(volumes, volume => is_kept_well(after, volume, clip)) >= 2
+    }
+  }
 
   at_hand = on_cards + volumes.flat_map(volume => kept_on(@findable(before), volume).values())
   if has_two_disks and takes.all(pieces => pieces.all(piece => at_hand.has(piece))) {
