@@ -34,6 +34,7 @@
 - A copy that the editor made counts wherever it is on a volume, and is never moved unless it's in
   `cardclear/takes` or `cardclear/set-aside`. Folders that start with `.`, `$`, `#` or `@`, such as
   the trash, aren't searched, and nor are other mounts.
+- `copy` replaces a wrong file in a clip's place, even if the editor's own copy is on that volume.
 - A clip that's on several cards is kept once, under the first. Each card keeps its own sidecars.
 - A take is never divided between volumes. It goes only where all of its known pieces fit.
 - A card that won't fit on two disks goes after those that will, and gets what room is left. Room is

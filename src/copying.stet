@@ -1,11 +1,11 @@
 // Carries out a plan. To resume after a power cut, it just plans again from what's on the drives.
 import io
 import ./card { Card }
-import ./content { Content }
 import ./desk { Desk, Selection }
 import ./drive { Drive }
 import ./gathering { check_takes }
-import ./plan { Job, Step, contents_involved, takes_involved }
+import ./layout { Item }
+import ./plan { Job, Step, items_involved, takes_involved }
 import ./preview { no_room, prepare, say_step, say_waiting }
 import ./refusal { Refusal }
 import ./report { say, warn }
@@ -55,7 +55,7 @@ pub fn copy_cards(selection: Selection) -> Status {
   if not plan.gathering.is_empty() { say("Putting takes together:") }
   status = status.worse(carry_out(plan.gathering, jobs, readers, edit desk.drives))
   say_waiting(plan)
-  if status is not :unfinished { tidy(contents_involved(jobs, desk.bundles), desk.drives) }
+  if status is not :unfinished { tidy(items_involved(jobs, desk.bundles), desk.drives) }
 
   takes = takes_involved(jobs, desk.bundles)
   for edit drive in desk.drives { drive.confirm(takes.flat_map(bundle => bundle.contents())) }
@@ -77,8 +77,9 @@ fn lock_all(drives: [Drive]) -> List<io.Lock> {
 
 // A transfer that was interrupted on one volume may since have been made to another. One whose
 // card wasn't in a reader is kept, to be resumed.
-fn tidy(involved: [Content], drives: [Drive]) {
-  finished = involved.filter(content => drives.any(drive => drive.holds(content)))
+fn tidy(involved: [Item], drives: [Drive]) {
+  finished =
+    involved.map(item => item.content).filter(content => drives.any(drive => drive.holds(content)))
   for drive in drives {
     discard_partials(drive.folder, finished) catch e { warn(e.unquoted()) }
   }

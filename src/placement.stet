@@ -5,12 +5,13 @@ import ./names { is_same_name }
 import ./transfer { aside_folder }
 
 // A connected volume. `copies` has the paths of its verified copies, and `started` the bytes that
-// an interrupted transfer has already saved.
+// an interrupted transfer has already saved. `spoiled` has the homes with a wrong file in them.
 pub data Target {
   disk: Text,
   free: Int,
   copies: Map<Content, List<Text>> = Map(),
   started: Map<Content, Size> = Map(),
+  spoiled: Set<Text> = Set(),
 }
 
 pub type Action = transfer(bytes: Int) | move(from: Text)
@@ -21,11 +22,14 @@ pub fn Target.action_for(self, item: Item, kind: BundleKind) -> Action? {
   paths = @copies.get(item.content) else return transfer
   if paths.has(item.home) { return none }
 
-  match kind {
-    :sidecar => transfer
-    :clip => move_within(takes_folder, paths)
-    :spanned_take => move_own(item, paths) else transfer
-  }
+  if kind is :sidecar { return transfer }
+  if move_own(item, paths) is some(move) { return move }
+
+  // The editor's copy of a clip will do, unless it's in another file's way or a bad one has its
+  // home.
+  will_do =
+    kind is :clip and not @spoiled.has(item.home) and paths.any(path => not @spoiled.has(path))
+  if will_do { none } else { transfer }
 }
 
 // A copy that the editor made is never moved, since an edit may link to it.
@@ -37,10 +41,6 @@ fn move_own(item: Item, paths: [Text]) -> Action? {
   })
 
   Action.move(try own)
-}
-
-fn move_within(folder: Str, paths: [Text]) -> Action? {
-  Action.move(try paths.first_where(path => path.starts_with("{folder}/")))
 }
 
 pub fn Target.bytes_for(self, item: Item, kind: BundleKind) -> Int {

@@ -40,8 +40,8 @@ pub fn jobs_for(listings: [Listing], in_readers: Size, bundles: [Bundle]) -> Lis
 }
 
 // What's on these cards, and the other pieces of their takes.
-pub fn contents_involved(jobs: [Job], bundles: [Bundle]) -> List<Content> {
-  positions_involved(jobs).flat_map(at => bundles[at].contents())
+pub fn items_involved(jobs: [Job], bundles: [Bundle]) -> List<Item> {
+  positions_involved(jobs).flat_map(at => bundles[at].items)
 }
 
 // The takes of several pieces that have a piece on one of these cards.

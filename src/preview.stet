@@ -2,11 +2,11 @@
 import io
 import ./card { Card }
 import ./catalog { Catalog, Listing }
-import ./content { Content }
 import ./desk { Desk, Selection }
 import ./drive { Drive }
+import ./layout { Item }
 import ./placement { Target }
-import ./plan { Job, Plan, Step, contents_involved, jobs_for, make_plan, takes_involved }
+import ./plan { Job, Plan, Step, items_involved, jobs_for, make_plan, takes_involved }
 import ./refusal { Refusal }
 import ./report { say, size_text }
 import ./status { Status }
@@ -18,8 +18,8 @@ pub fn prepare(edit desk: Desk) -> (List<Job>, Plan) {
   for card in desk.cards { listings.push(recognize(card, desk.catalog)) }
   jobs = jobs_for(listings + desk.absent, desk.cards.size, desk.bundles)
 
-  wanted = contents_involved(jobs, desk.bundles)
-  desk.survey(wanted)
+  wanted = items_involved(jobs, desk.bundles)
+  desk.survey(wanted.map(item => item.content))
 
   var targets = List<Target>()
   for drive in desk.drives { targets.push(target_of(drive, wanted)) }
@@ -36,10 +36,17 @@ fn recognize(card: Card, catalog: Catalog) -> Listing {
     else fail Refusal("the card in {card.location()} matches no listing, so scan it first")
 }
 
-fn target_of(drive: Drive, wanted: [Content]) -> Target {
+fn target_of(drive: Drive, wanted: [Item]) -> Target {
   var target = Target { disk: drive.volume.disk, free: drive.free_bytes() }
-  for content in wanted {
+  for item in wanted {
+    content = item.content
     paths = drive.paths_of(content)
+
+    // If the home can't even be looked at, the transfer to it will say why.
+    if not paths.has(item.home) and (drive.folder.exists(item.home) catch _ { true }) {
+      target.spoiled.add(item.home)
+    }
+
     if not paths.is_empty() { target.copies[content] = paths }
     saved = saved_bytes(drive.folder, content)
     if saved > 0 { target.started[content] = saved }
