@@ -491,6 +491,27 @@ test "a copy does what its preview shows, and a second one does nothing" with sc
   })
 }
 
+test "two clips on a card that are alike both get copied" with scenarios {
+  with_drives(() => {
+    for track in 1..=2 { write_file("c/Tr{track}.WAV", "silence") }
+    _ = output_of("scan C c")
+    _ = output_of("copy c -d x -d y")
+    expect files_in("x/cardclear") == ["cards/C/Tr1.WAV = silence", "cards/C/Tr2.WAV = silence"]
+  })
+}
+
+test "an empty clip isn't joined, since every empty file would pass for it" with scenarios {
+  with_drives(() => {
+    for path in ["a/A.BIN", "a/B.BIN", "b/CLIP/C0001.MP4"] { write_file(path, "") }
+    scan_both()
+    joined = run_command(join_wedding)
+    _ = output_of("copy a b -d x -d y")
+    expect files_in("x/cardclear").filter(file => file.ends_with(" = "))
+      == ["cards/A001/A.BIN = ", "cards/A001/B.BIN = ", "cards/A002/CLIP/C0001.MP4 = "]
+    expect joined.exit_code == 2 and joined.stderr.contains("empty")
+  })
+}
+
 test "a piece whose card has gone is moved in beside the next" with scenarios {
   with_drives(() => {
     _ = output_of("scan A001 a")
