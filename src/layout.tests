@@ -63,3 +63,43 @@ test "a take's pieces share a folder, and their names sort in order" (names: Pie
 test "a take of over 99 pieces still sorts in order" {
   expect take_named(List.filled(120, "C1.MP4"[..])).items.map(item => item.home).is_sorted()
 }
+
+table Footage | text: Str {
+  empty       | ""
+  silence     | "silence"
+  market      | "market"
+  palace      | "palace"
+}
+
+type Few<T> = List<T> where it.size <= 4
+
+test "each file has a place of its own, unless an earlier card has its footage" (
+  cards: Few<Few<(PieceName, Footage)>>,
+  joins: Few<(Footage, Footage)>,
+) {
+  var catalog = Catalog.new(), listed = Set<Content>()
+  for at, card in cards {
+    files = List.filled_by(card.size, n => sample_file("{n}/{card[n].0.text}", card[n].1.text))
+    catalog.add(Listing { name: "A{at}", files })
+    listed.extend(files.map(file => file.content))
+  }
+
+  for (first, second) in joins {
+    (before, after) = (sample_content(first.text), sample_content(second.text))
+    if listed.has(before) and listed.has(after) {
+      catalog.spans.join(before, after) catch _ {}
+    }
+  }
+
+  items = lay_out(catalog).flat_map(bundle => bundle.items)
+  expect Set.of(items.map(item => item.home)).size == items.size
+  var earlier = Set<Content>()
+  for listing in catalog.listings {
+    for file in listing.files {
+      expect items.any(item => item.card == listing.name and item.path == file.path)
+        or (file.content.size > 0 and earlier.has(file.content))
+    }
+
+    earlier.extend(listing.files.map(file => file.content))
+  }
+}
