@@ -36,6 +36,8 @@
   the trash, aren't searched, and nor are other mounts.
 - `copy` replaces a wrong file in a clip's place, even if the editor's own copy is on that volume.
 - A clip that's on several cards is kept once, under the first. Each card keeps its own sidecars.
+  Clips that are alike on that first card are each kept under their own names.
+- An empty file can't be joined to a take.
 - A take is never divided between volumes. It goes only where all of its known pieces fit.
 - A card that won't fit on two disks goes after those that will, and gets what room is left. Room is
   shared out largest take first, which may miss a very tight fit.

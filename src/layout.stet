@@ -35,11 +35,14 @@ pub fn lay_out(catalog: Catalog) -> List<Bundle> {
       content = file.content
       home = "{folder}/{file.path}"
       item = Item { card: copy listing.name, path: file.path, content, home, card_home: home }
-      if not spanned.has(content) and (content.size == 0 or not is_footage(file.path)) {
-        bundles.push(Bundle { kind: :sidecar, items: [item] })
-      } else if not footage.has(content) {
+      is_clip = spanned.has(content) or (content.size > 0 and is_footage(file.path))
+      first_card = footage.get(content)?.card
+      if is_clip and first_card is none {
         footage[content] = item
         if not spanned.has(content) { bundles.push(Bundle { kind: :clip, items: [item] }) }
+      } else if not is_clip or content.size == 0 or first_card == item.card {
+        // That takes in a clip that its own card repeats, such as a silent track or a black frame.
+        bundles.push(Bundle { kind: :sidecar, items: [item] })
       }
     }
   }

@@ -31,6 +31,10 @@ pub fn join(project: Path, clips: [Text]) -> Status {
     project,
     catalog => for at in 1..clips.size {
       (before, after) = (catalog.find_clip(clips[at - 1]), catalog.find_clip(clips[at]))
+      if before.size == 0 or after.size == 0 {
+        fail Refusal("can't join {clips[at - 1]} and {clips[at]}: an empty file isn't a piece")
+      }
+
       if catalog.spans.follows(before, after) { continue }
       catalog.spans.join(before, after) catch problem {
         fail Refusal("can't join {clips[at - 1]} and {clips[at]}: {problem.reason}")
