@@ -497,6 +497,15 @@ test "two clips on a card that are alike both get copied" with scenarios {
     _ = output_of("scan C c")
     _ = output_of("copy c -d x -d y")
     expect files_in("x/cardclear") == ["cards/C/Tr1.WAV = silence", "cards/C/Tr2.WAV = silence"]
+
+    // Nor does one stand in for the other later.
+    lost = "/Tr{each(1, 2)}.WAV"
+    for path in all_files().keys() {
+      if path.starts_with("x/") and path.ends_with(lost) { remove_file(path) }
+    }
+
+    _ = output_of("copy c -d x -d y")
+    expect files_in("x/cardclear").size == 2
   })
 }
 

@@ -5,13 +5,13 @@ import ./names { is_same_name }
 import ./transfer { aside_folder }
 
 // A connected volume. `copies` has the paths of its verified copies, and `started` the bytes that
-// an interrupted transfer has already saved. `spoiled` has the homes with a wrong file in them.
+// an interrupted transfer has already saved. `filled` has the homes that have any file in them.
 pub data Target {
   disk: Text,
   free: Int,
   copies: Map<Content, List<Text>> = Map(),
   started: Map<Content, Size> = Map(),
-  spoiled: Set<Text> = Set(),
+  filled: Set<Text> = Set(),
 }
 
 pub type Action = transfer(bytes: Int) | move(from: Text)
@@ -25,10 +25,10 @@ pub fn Target.action_for(self, item: Item, kind: BundleKind) -> Action? {
   if kind is :sidecar { return transfer }
   if move_own(item, paths) is some(move) { return move }
 
-  // The editor's copy of a clip will do, unless it's in another file's way or a bad one has its
-  // home.
+  // The editor's copy of a clip will do, unless a wrong file is in the clip's home. One that's in
+  // another file's home isn't the editor's.
   will_do =
-    kind is :clip and not @spoiled.has(item.home) and paths.any(path => not @spoiled.has(path))
+    kind is :clip and not @filled.has(item.home) and paths.any(path => not @filled.has(path))
   if will_do { none } else { transfer }
 }
 

@@ -55,15 +55,19 @@ fn SampleVolume.target(self) -> Target {
   target
 }
 
-fn carry_out(steps: [Step], edit targets: List<Target>) {
+// `repeats` has the homes of the clips that a card has more than once, apart from the first.
+fn carry_out(steps: [Step], repeats: [Text], edit targets: List<Target>) {
   for step in steps {
     edit target = targets[step.target]
     edit paths = target.copies.get_or_insert(step.item.content, [])
     match step.action {
       :move(from) => expect paths.has(from) and not from.starts_with("mine/")
       :transfer(_) => {
-        expect paths.is_empty()
-          or (step.item.content.size is 4 | 5 and paths.all(path => path.starts_with("mine/")))
+        others = paths.filter(path => not repeats.has(path))
+        expect not paths.has(step.item.home)
+        expect repeats.has(step.item.home)
+          or others.is_empty()
+          or (step.item.content.size is 4 | 5 and others.all(path => path.starts_with("mine/")))
         target.free -= step.item.content.size
       }
     }
@@ -85,19 +89,21 @@ test "a plan protects each card by its stage, gathers its takes and overfills no
   var targets = volumes.map(volume => volume.target())
   plan = make_plan(jobs, bundles, targets)
   expect plan.stages.map(stage => Int(stage.job)).sorted() == List.filled_by(cards.size, at => at)
-  if disks_where(targets, target => target.free >= 21) >= 2 {
+  repeats = bundles.filter(bundle => bundle.kind is :sidecar).map(bundle => bundle.items[0].home)
+  needed = bundles.sum(bundle => bundle.size())
+  if disks_where(targets, target => target.free >= needed) >= 2 {
     expect plan.stages.all(stage => stage.has_room)
   }
 
   for stage in plan.stages {
-    carry_out(stage.steps, edit targets)
+    carry_out(stage.steps, repeats, edit targets)
     for size in cards[stage.job] {
       expect not stage.has_room
         or disks_where(targets, target => target.copies.has(clip(size))) >= 2
     }
   }
 
-  carry_out(plan.gathering, edit targets)
+  carry_out(plan.gathering, repeats, edit targets)
   if plan.stages.all(stage => stage.has_room)
       and bundles.last() is some(last)
       and last.kind is :spanned_take {

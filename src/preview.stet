@@ -43,8 +43,8 @@ fn target_of(drive: Drive, wanted: [Item]) -> Target {
     paths = drive.paths_of(content)
 
     // If the home can't even be looked at, the transfer to it will say why.
-    if not paths.has(item.home) and (drive.folder.exists(item.home) catch _ { true }) {
-      target.spoiled.add(item.home)
+    if paths.has(item.home) or (drive.folder.exists(item.home) catch _ { true }) {
+      target.filled.add(item.home)
     }
 
     if not paths.is_empty() { target.copies[content] = paths }
