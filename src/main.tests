@@ -5,7 +5,7 @@ import server/scenarios {
   remove_file, run_command, write_file,
 }
 import ./day
-import ./samples { sample_stream }
+import ./samples { sample_content, sample_stream }
 
 const two_cards: [(Str, [u8])] = [
   ("a/CLIP/C0001.MP4", "market scene"),
@@ -713,6 +713,24 @@ test "a drive that fills up leaves the card unprotected, and no partial file" wi
     expect result.exit_code == 1
       and result.stdout.ends_with("  CLIP/C0001.MP4: only on disk lacie\n")
     expect files_in("y/cardclear/partial").is_empty()
+  })
+}
+
+// Card b is on x, and y has just enough room for it.
+fn with_tight_drive(scene: fn()) {
+  with_drives(() => {
+    _ = output_of("scan A002 b")
+    _ = run_command("copy b -d x")
+    main_host().edit_disk(disk => disk.free_bytes = 17)
+    scene()
+  })
+}
+
+test "the room that an interrupted transfer took is there for it to finish in" with scenarios {
+  with_tight_drive(() => {
+    write_file("y/cardclear/partial/{sample_content("wedding ends").sha256}", "wedding")
+    main_host().edit_disk(disk => disk.free_bytes = 10)
+    expect output_of("copy b -d x -d y").ends_with(b_cleared)
   })
 }
 
