@@ -734,6 +734,14 @@ test "the room that an interrupted transfer took is there for it to finish in" w
   })
 }
 
+test "wherever a copy that just fits is stopped, the next one finishes" with scenarios {
+  set_time_limit(120s)
+  with_tight_drive(() => {
+    _ = simulate(only: [:crash, :power_loss], () => run_command("copy b -d x -d y"))
+    expect output_of("copy b -d x -d y").ends_with(b_cleared)
+  })
+}
+
 test "AVCHD pieces are joined by their clocks, though their names repeat" with scenarios {
   with_cards(() => {
     write_file("c/00000.MTS", sample_stream([100, 500_000]))
