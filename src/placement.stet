@@ -2,23 +2,22 @@
 import ./content { Content }
 import ./layout { Bundle, BundleKind, Item, takes_folder }
 import ./names { is_same_name }
-import ./transfer { aside_folder }
+import ./transfer { Progress, aside_folder }
 
-// A connected volume. `copies` has the paths of its verified copies, and `started` the bytes that
-// an interrupted transfer has already saved. `filled` has the homes that have any file in them.
+// A connected volume.
 pub data Target {
   disk: Text,
   free: Int,
-  copies: Map<Content, List<Text>> = Map(),
-  started: Map<Content, Size> = Map(),
-  filled: Set<Text> = Set(),
+  copies: Map<Content, List<Text>> = Map(),  // the paths of its verified copies
+  started: Map<Content, Progress> = Map(),   // its interrupted transfers
+  filled: Set<Text> = Set(),                 // the homes that have any file in them
 }
 
 pub type Action = transfer(bytes: Int) | move(from: Text)
 
 // Returns what it takes for this volume to hold the item, or none if it does already.
 pub fn Target.action_for(self, item: Item, kind: BundleKind) -> Action? {
-  transfer = Action.transfer(item.content.size - (@started.get(item.content) else 0))
+  transfer = Action.transfer(item.content.size - (@started.get(item.content)?.saved else 0))
   paths = @copies.get(item.content) else return transfer
   if paths.has(item.home) { return none }
 
@@ -43,8 +42,10 @@ fn move_own(item: Item, paths: [Text]) -> Action? {
   Action.move(try own)
 }
 
+// How much more of the volume the item would take up.
 pub fn Target.bytes_for(self, item: Item, kind: BundleKind) -> Int {
-  if @action_for(item, kind) is some(:transfer(bytes)) { bytes } else { 0 }
+  if @action_for(item, kind) is not some(:transfer(_)) { return 0 }
+  item.content.size - (@started.get(item.content)?.written else 0)
 }
 
 fn Target.cost_of(self, bundle: Bundle) -> Int {

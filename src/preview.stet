@@ -10,7 +10,7 @@ import ./plan { Job, Plan, Step, items_involved, jobs_for, make_plan, takes_invo
 import ./refusal { Refusal }
 import ./report { say, size_text }
 import ./status { Status }
-import ./transfer { saved_bytes }
+import ./transfer { progress_of }
 
 // The jobs are the desk's cards, and then its absent ones, in the same order.
 pub fn prepare(edit desk: Desk) -> (List<Job>, Plan) {
@@ -48,8 +48,7 @@ fn target_of(drive: Drive, wanted: [Item]) -> Target {
     }
 
     if not paths.is_empty() { target.copies[content] = paths }
-    saved = saved_bytes(drive.folder, content)
-    if saved > 0 { target.started[content] = saved }
+    if progress_of(drive.folder, content) is some(progress) { target.started[content] = progress }
   }
 
   target

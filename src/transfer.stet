@@ -23,15 +23,19 @@ fn partial_path(content: Content) -> Text { "{partial_folder}/{content.sha256}" 
 // the rest may read back correctly and still not be on the disk.
 fn checkpoint_path(content: Content) -> Text { "{partial_path(content)}.flushed" }
 
-// How many bytes an interrupted transfer has safely left on the volume.
-pub fn saved_bytes(volume: io.Folder, content: Content) -> Size {
-  partial = volume.stat(partial_path(content)) else return 0
+// What an interrupted transfer has left on the volume. It goes on from the end of the bytes that
+// were `saved`, and reuses the room of all that were `written`.
+pub data Progress { saved: Size, written: Int }
+
+pub fn progress_of(volume: io.Folder, content: Content) -> Progress? {
+  partial = try volume.stat(partial_path(content))
+  written = min(partial.size, content.size)
+  Progress { saved: read_checkpoint(volume, content, written), written }
+}
+
+fn read_checkpoint(volume: io.Folder, content: Content, written: Int) -> Size {
   note = volume.read(checkpoint_path(content)) catch io.Error { reason: :missing, .. } { return 0 }
-  if note.to_int() is some(saved) and 0 <= saved <= min(partial.size, content.size) {
-    saved
-  } else {
-    0
-  }
+  if note.to_int() is some(saved) and 0 <= saved <= written { saved } else { 0 }
 }
 
 pub fn deliver(
@@ -55,7 +59,7 @@ pub fn deliver(
   }
 
   if source.size() != content.size { fail Mismatch {} }
-  var start = saved_bytes(volume, content)
+  var start = progress_of(volume, content)?.saved else 0
   loop {
     write_partial(source, content, volume, start, checkpoint_bytes) catch e {
       // Smaller files may still fit.
