@@ -62,3 +62,8 @@ test "a later scan doesn't undo a split" {
   _ = catalog.scan("B", ["AA001301.MXF"])
   expect catalog.spanned_takes().is_empty()
 }
+
+test "a Sony's clips aren't taken for a Canon's pieces" {
+  var catalog = Catalog.new()
+  expect catalog.scan("A", ["XDROOT/Clip/EP010001.MXF", "XDROOT/Clip/EP010002.MXF"]).is_empty()
+}
