@@ -67,3 +67,23 @@ test "a Sony's clips aren't taken for a Canon's pieces" {
   var catalog = Catalog.new()
   expect catalog.scan("A", ["XDROOT/Clip/EP010001.MXF", "XDROOT/Clip/EP010002.MXF"]).is_empty()
 }
+
+table TitlePart | text: Str {
+  letters       | "EP"
+  digits        | "01"
+  gap           | "_"
+  gopro         | "GX"
+  old_gopro     | "GP"
+}
+
+type Title = List<TitlePart> where it.size <= 3
+type Counter = Int where 1 <= it < 9999
+
+test "clips that only count up in a shared folder are never joined" (title: Title, count: Counter) {
+  folder = each("XDROOT/Clip", "PRIVATE/M4ROOT/CLIP", "DCIM/100MEDIA")
+  extension = each("MXF", "MP4")
+  stem = "{folder}/{title.map(part => part.text).join("")}"
+  paths = [count, count + 1].map(number => "{stem}{number.zero_pad(4)}.{extension}")
+  var catalog = Catalog.new()
+  expect catalog.scan("A", paths.map(path => path[..])).is_empty()
+}
