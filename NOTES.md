@@ -41,7 +41,8 @@
 - A take is never divided between volumes. It goes only where all of its known pieces fit.
 - A card that won't fit on two disks goes after those that will, and gets what room is left. Room is
   shared out largest take first, which may miss a very tight fit.
-- Pieces are joined without asking only if their files' times are within six hours.
+- Pieces are joined without asking only if their files' times are within six hours. A Canon's
+  must also be in a folder that's named for their clip, or at the top of the card.
 - An interrupted file resumes from its last whole 256 MiB. The finished copies are read again first.
 - A power cut during a move can leave a piece under its old name as well as its new one.
 - A folder is taken for part of a card if one above it has a camera's folders, a BRAW clip, clips

@@ -52,7 +52,7 @@ pub fn piece_number(path: Str) -> PieceNumber? {
   match extension {
     "r3d" => red_number(stem)
     "mp4" => gopro_number(stem)
-    "mxf" => canon_number(stem)
+    "mxf" => canon_number(stem, path)
     else => none
   }
 }
@@ -78,9 +78,10 @@ fn gopro_number(stem: Str) -> PieceNumber? {
   }
 }
 
-// AA001201, AA001202
-fn canon_number(stem: Str) -> PieceNumber? {
+// AA0012/AA001201, AA0012/AA001202. Other cameras' clips can have such names, but share a folder.
+fn canon_number(stem: Str, path: Str) -> PieceNumber? {
   if stem.size != 8 or not stem[..2].bytes.all(byte => byte.is_letter()) { return none }
+  if path.cut_last('/') is (folder, some(_)) and file_name(folder) != stem[..6] { return none }
   clip = try number_in(stem[2..6])
   PieceNumber { series: "Canon {stem[..2]} {clip}", piece: try number_in(stem[6..]) }
 }

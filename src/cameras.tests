@@ -13,6 +13,7 @@ test is_next_piece {
   "GOPR0123.MP4", "GP010123.MP4"                         => true
   "GP010123.MP4", "GP020123.MP4"                         => true
   "AA001201.MXF", "AA001202.MXF"                         => true
+  "CONTENTS/CLIPS001/AA0012/AA001201.MXF", "CONTENTS/CLIPS001/AA0012/AA001202.MXF" => true
   "AA001201.MXF", "AA001302.MXF"                         => false
   "Clip0001.MXF", "Clip0002.MXF"                         => false
   "C0001.MP4", "C0002.MP4"                               => false
