@@ -279,6 +279,7 @@ fn Day.work(self, verb: Verb, readers: [Reader], volumes: [Volume]) {
   expect result.stdout.count("CLEARED") == cleared.size
   if verb is :plan {
     expect cleared.is_empty()
+    if result.exit_code == 0 { @expect_all_at_hand(readers, volumes, before) }
     return
   }
 
@@ -292,6 +293,15 @@ fn Day.work(self, verb: Verb, readers: [Reader], volumes: [Volume]) {
   if verb is :copy_cards and are_listed {
     @expect_finished(result, readers, volumes, before, after)
   }
+}
+
+// A preview says that all is well only if a copy could protect everything.
+fn Day.expect_all_at_hand(self, readers: [Reader], volumes: [Volume], files: Files) {
+  on_cards = readers.flat_map(reader => below(files, reader.name).values())
+  at_hand = on_cards + volumes.flat_map(volume => kept_on(files, volume).values())
+  wanted = if readers.is_empty() { @listed_cards.flat_map(card => card.values()) } else { on_cards }
+  expect disks_where(volumes, _ => true) >= 2
+  for text in wanted { expect @take_of(text).all(piece => at_hand.has(piece)) }
 }
 
 // Rules 3, 5 and 6.
