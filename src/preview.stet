@@ -6,7 +6,7 @@ import ./desk { Desk, Selection }
 import ./drive { Drive }
 import ./layout { Item }
 import ./placement { Target }
-import ./plan { Job, Plan, Step, items_involved, jobs_for, make_plan, takes_involved }
+import ./plan { Job, Plan, Step, items_involved, jobs_for, make_plan }
 import ./refusal { Refusal }
 import ./report { say, size_text }
 import ./status { Status }
@@ -73,9 +73,8 @@ pub fn show_plan(selection: Selection) -> Status {
 
   for step in plan.gathering { say_step(step, desk.drives) }
   say_waiting(plan)
-  lacks_piece = takes_involved(jobs, desk.bundles)
-    .any(bundle => bundle.items.any(item => plan.waiting.has(item)))
-  if plan.stages.all(stage => stage.has_room) and not lacks_piece { :done } else { :unfinished }
+  has_room = plan.stages.all(stage => stage.has_room)
+  if has_room and plan.waiting.is_empty() { :done } else { :unfinished }
 }
 
 pub const no_room = "There's no room for all of its takes on two disks. Connect another drive."
