@@ -678,6 +678,26 @@ test "whatever fails, nothing cleared is lost, and the next copy finishes" with 
   })
 }
 
+test "a take is put together and kept on a drive that lacks ext4's features" with scenarios {
+  with_drives(() => {
+    lacking = each("case", "new renames", "plain syncs", "modes")
+    main_host().edit_disk(disk => {
+      disk.supports_links = false
+      disk.ignores_case = lacking == "case"
+      disk.supports_new_renames = lacking != "new renames"
+      disk.syncs_like_mac = lacking == "plain syncs"
+      if lacking == "modes" { disk.fixed_mode = 0x1ff }
+    })
+
+    scan_both()
+    _ = output_of("copy a -d x -d y")
+    _ = output_of(join_wedding)
+    _ = output_of("copy b -d x -d y")
+    power_loss()
+    expect_all_copied()
+  })
+}
+
 test "two copies at once take turns" with scenarios {
   set_time_limit(120s)
   with_drives(() => {
