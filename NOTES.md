@@ -1,6 +1,24 @@
 # Notes
 
 ## Open questions about the spec
+- **Must a new copy be read back from the disk itself?** Here it's flushed and read back, but the
+  system answers from memory where it can, so a drive that stores the wrong bytes can pass. Stet has
+  no uncached read. The alternatives are to call C or `dd`, or to clear a card only by a `verdict`
+  after the drives have been plugged in again.
+- **Should `register` ask before it labels any folder?** Here it refuses only what looks like a
+  card. An empty card, or an unscanned one laid out like an ARRI's or a Zoom's, gets a label if it's
+  given by mistake. The alternative is to need `--not-a-card` every time.
+- **How is a clone told from its original?** Here only when it's registered, or both are connected.
+  Used alone, it counts as being on the original's disk. The alternative is to record each file
+  system's serial number, which a block-for-block clone shares too.
+- **May two projects have the same card?** Here each lays out a drive by its own joins. So one that
+  hasn't joined a clip moves it out of the other's take, until the other's next `copy`. The
+  alternative is a folder for each project, and a second copy of the clip.
+- **Should an unfinished take always be reported?** Here `verdict` doesn't look at takes, and `copy`
+  goes only by pieces that have been joined. A clip whose name says that it's a second piece is
+  pointed out only by `takes`. The alternative is for both to exit with 1.
+- **Does reading a card change it?** The system may update its files' access times, unless it's
+  locked or mounted read-only. Here such a card is accepted. The alternative is to refuse it.
 - **What is a card listing?** The spec gives no format. Here the program makes each listing itself,
   by reading the card, since a list of names and sizes can't tell one clip from another.
 - **How is a take known to continue?** The spec names no camera. Pieces are joined where the camera
@@ -9,7 +27,7 @@
   or wiped. So two disks have to be connected at once to clear a card.
 - **Must a card wait for the rest of its take?** Here it needn't, so that cards are freed early. Its
   piece is moved in beside the others when they arrive. Until then, `copy` clears the card but exits
-  with 1, if the take is known to have another piece.
+  with 1, if it has been joined to another piece.
 - **What counts as a card?** The spec doesn't say. Here it's the top of a volume. A plain folder
   will do if it's on the same file system as the project or a drive, and isn't inside one that looks
   like a card. Any other takes `--whole-card`.
