@@ -452,6 +452,15 @@ test "a preview says what it lacks" with scenarios {
   })
 }
 
+test "a preview doesn't take a new card for one with its names, sizes and times" with scenarios {
+  with_drives(() => {
+    _ = output_of("scan A002 b")
+    _ = output_of("copy b -d x -d y")
+    main_host().edit_disk(disk => disk.files["b/CLIP/C0001.MP4"] = "palace scene".bytes)
+    expect_refusal("{each("plan", "copy")} b -d x -d y", "scan it first")
+  })
+}
+
 // Each file below the folder, as "path = text".
 fn files_in(folder: Str) -> List<Text> {
   files = main_host().edit_disk(disk => disk.files.filter_map((path, bytes) => {
