@@ -48,6 +48,8 @@
 - A card with no files, or with a link or anything unreadable on it, is never cleared. `scan` lists
   part of a card only with `--salvage`.
 - A listing never changes. A card that's scanned again with the same contents keeps its first name.
+- `plan` and `copy` pick a card's listing by its files' names, sizes, times and first 64 KiB. Only a
+  verdict reads all of it.
 - Names of cards, volumes and disks are compared without case or spaces at their ends.
 - A copy that the editor made counts wherever it is on a volume, and is never moved unless it's in
   `cardclear/takes` or `cardclear/set-aside`. Folders that start with `.`, `$`, `#` or `@`, such as

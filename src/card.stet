@@ -2,7 +2,7 @@
 import io
 import system { FileTime }
 import ./cameras { is_avchd }
-import ./content { Content, Stamp, read_content }
+import ./content { Content, Stamp, read_content, read_head }
 import ./stream_clock { StreamClock, read_clock }
 
 // `path` starts at the top of the card.
@@ -31,6 +31,12 @@ pub fn Card.location(self) -> Str { @folder.name }
 pub fn Card.name_of(self, path: Str) -> Text { @folder.name_of(path) }
 
 pub fn Card.open_file(self, path: Str) -> io.File { @folder.open(path) }
+
+// A file that can't be read isn't known to differ, so the rest of its card can still be copied.
+pub fn Card.starts_otherwise(self, listed: CardFile) -> Bool {
+  head = read_head(@open_file(listed.path)) catch _ { return false }
+  head != listed.content.head
+}
 
 // This doesn't use `walk`, which passes over a name that a damaged card lists and then can't find.
 pub fn Card.outline(self) -> Outline {

@@ -31,3 +31,14 @@ test "what can't be read is an obstacle, and the rest is still read" {
   expect reading.files.map(file => file.path) == ["good"]
   expect reading.obstacles.map(obstacle => obstacle.path).sorted() == ["link", "locked", "shut"]
 }
+
+test "a file is known to differ from its listing only if it can be read" {
+  Fs.files["reader/C1.MP4"] = "market".bytes
+  card = Card.open("reader")
+  listed = card.read().files[0]
+  expect not card.starts_otherwise(listed)
+  Fs.files["reader/C1.MP4"] = "palace".bytes
+  expect card.starts_otherwise(listed)
+  Fs.denied = ["reader/C1.MP4"]
+  expect not card.starts_otherwise(listed)
+}

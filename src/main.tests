@@ -643,9 +643,12 @@ test "pieces that have swapped names are put back in order" with scenarios {
 
 test "new footage with the old names, sizes and times isn't cleared" with scenarios {
   with_drives(() => {
+    opening = "x".repeat(70_000)  // So its first bytes don't give it away either.
+    write_file("b/CLIP/C0001.MP4", "{opening}wedding ends")
     _ = output_of("scan A002 b")
     if each(true, false) { _ = output_of("copy b -d x -d y") }
-    main_host().edit_disk(disk => disk.files["b/CLIP/C0001.MP4"] = "palace scene".bytes)
+    main_host()
+      .edit_disk(disk => disk.files["b/CLIP/C0001.MP4"] = concat([opening, "palace scene"]))
     result = run_command("copy b -d x -d y")
     expect result.exit_code == 1 and result.stdout.ends_with("  CLIP/C0001.MP4: no verified copy\n")
 

@@ -27,11 +27,13 @@ pub fn prepare(edit desk: Desk) -> (List<Job>, Plan) {
   (jobs, plan)
 }
 
-// Names, sizes and times only suggest which listing to work from, which saves reading the card. If
-// they mislead, its copies fail their check, and its verdict goes by what it really holds.
+// Names, sizes, times and first bytes only suggest which listing to work from, which saves reading
+// all of the card. If they mislead, its copies fail their check, and its verdict goes by what it
+// really holds.
 fn recognize(card: Card, catalog: Catalog) -> Listing {
   outline = card.outline()
-  if catalog.listings.filter(listing => listing.looks_like(outline)) is [only] { return only }
+  alike = catalog.listings.filter(listing => listing.looks_like(outline))
+  if alike is [only] and not only.files.any(file => card.starts_otherwise(file)) { return only }
   catalog.listing_of(card.read().files)
     else fail Refusal("the card in {card.location()} matches no listing, so scan it first")
 }
