@@ -8,29 +8,6 @@
 - **Should `register` ask before it labels any folder?** Here it refuses only what looks like a
   card. An empty card, or an unscanned one laid out like an ARRI's or a Zoom's, gets a label if it's
   given by mistake. The alternative is to need `--not-a-card` every time.
-- **How is a clone told from its original?** Here only when it's registered, or both are connected.
-  Used alone, it counts as being on the original's disk. The alternative is to record each file
-  system's serial number, which a block-for-block clone shares too.
-- **May two projects have the same card?** Here each lays out a drive by its own joins. So one that
-  hasn't joined a clip moves it out of the other's take, until the other's next `copy`. The
-  alternative is a folder for each project, and a second copy of the clip.
-- **Should an unfinished take always be reported?** Here `verdict` doesn't look at takes, and `copy`
-  goes only by pieces that have been joined. A clip whose name says that it's a second piece is
-  pointed out only by `takes`. The alternative is for both to exit with 1.
-- **Does reading a card change it?** The system may update its files' access times, unless it's
-  locked or mounted read-only. Here such a card is accepted. The alternative is to refuse it.
-- **What is a card listing?** The spec gives no format. Here the program makes each listing itself,
-  by reading the card, since a list of names and sizes can't tell one clip from another.
-- **How is a take known to continue?** The spec names no camera. Pieces are joined where the camera
-  left evidence and there's only one match. The editor joins the others by hand.
-- **Does a copy on an unplugged drive count?** Here it doesn't, since that drive may have been lost
-  or wiped. So two disks have to be connected at once to clear a card.
-- **Must a card wait for the rest of its take?** Here it needn't, so that cards are freed early. Its
-  piece is moved in beside the others when they arrive. Until then, `copy` clears the card but exits
-  with 1, if it has been joined to another piece.
-- **What counts as a card?** The spec doesn't say. Here it's the top of a volume. A plain folder
-  will do if it's on the same file system as the project or a drive, and isn't inside one that looks
-  like a card. Any other takes `--whole-card`.
 
 ## Rules that must always hold
 1. My card is cleared only when every file on it has verified copies on two different physical
@@ -44,6 +21,14 @@
 7. A preview changes nothing.
 
 ## Other rules
+- A card is the top of a volume. A plain folder will do if it's on the same file system as the
+  project or a drive, and isn't inside one that looks like a card. Any other takes `--whole-card`.
+- A card is accepted whether or not it's locked.
+- A listing is made only by reading its card.
+- A copy on an unplugged drive doesn't count, so two disks have to be connected at once to clear a
+  card.
+- A card doesn't wait for the rest of its take. Its piece is moved in beside the others when they
+  arrive. Until then, if it has been joined to another piece, `copy` clears the card but exits with 1.
 - Hidden and empty files count like any others. Empty folders aren't copied, and nor are files' times.
 - A card with no files, or with a link or anything unreadable on it, is never cleared. `scan` lists
   part of a card only with `--salvage`.
@@ -61,8 +46,9 @@
 - A take is never divided between volumes. It goes only where all of its known pieces fit.
 - A card that won't fit on two disks goes after those that will, and gets what room is left. Room is
   shared out largest take first, which may miss a very tight fit.
-- Pieces are joined without asking only if their files' times are within six hours. A Canon's
-  must also be in a folder that's named for their clip, or at the top of the card.
+- Pieces are joined without asking only if the camera left evidence, there's just one match, and
+  their files' times are within six hours. A Canon's must also be in a folder that's named for their
+  clip, or at the top of the card.
 - An interrupted file resumes from its last whole 256 MiB. The finished copies are read again first.
 - A power cut during a move can leave a piece under its old name as well as its new one.
 - A folder is taken for part of a card if one above it has a camera's folders, a BRAW clip, clips
@@ -71,6 +57,7 @@
 - `register` refuses a folder that's part of a card, or has a camera's folders, a clip or a listed
   card's names at its top, unless it's given `--not-a-card`.
 - `register` refuses to change both the name and the disk of a labeled folder, which may be a clone.
+- A clone is told from its original only when it's registered, or both are connected.
 - Two drives with one label are refused, and so is one whose `cardclear` folder is another mount.
 - Records aren't saved in a card or part of one, unless that folder is a registered volume.
 - Only one `copy` can use a volume at a time. A second is refused.
