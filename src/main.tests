@@ -1,4 +1,5 @@
 // These tests run the real main on a simulated machine.
+import file_details
 import sim
 import server/scenarios {
   CommandResult, check_all_or_nothing, check_concurrent, main_host, power_loss, read_file,
@@ -295,6 +296,15 @@ test "a card that gains a clip as it's being read isn't cleared" with scenarios 
       remove_file("b/CLIP/C0002.MP4")
       expect result.exit_code == 1 and not result.stdout.contains("CLEARED")
       was_noticed = result.stdout.contains("it changed while it was being read")
+    }
+  })
+}
+
+test "a link on a card is called a link" with scenarios {
+  with_drives(() => {
+    main_host().run_function(() => file_details.make_symlink("INDEX.XML", "b/L.MP4"))
+    for command in ["scan A002 b", "scan A002 b --salvage", "copy b -d x -d y", "verdict b -d x"] {
+      expect run_command(command).stdout.ends_with("  can't read L.MP4: it's a link\n")
     }
   })
 }
