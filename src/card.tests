@@ -32,6 +32,18 @@ test "what can't be read is an obstacle, and the rest is still read" {
   expect reading.obstacles.map(obstacle => obstacle.path).sorted() == ["link", "locked", "shut"]
 }
 
+test "an obstacle is called what it is, wherever it is and wherever it leads" {
+  for path in ["card/CLIP/good", "outside"] { Fs.files[path] = "abc".bytes }
+  folder: Path = each("card", "card/CLIP")
+  target: Path = each("/here/card/CLIP/good", "/here/card/CLIP", "/here/outside", "nowhere", "link")
+  file_details.make_symlink(target, "{folder}/link")
+  file_details.make_pipe("{folder}/pipe", 0x1b6)
+  reading = Card.open("card").read()
+  expect reading.files.map(file => file.path) == ["CLIP/good"]
+  expect reading.obstacles.map(obstacle => obstacle.reason)
+    == ["it's a link", "it's a pipe, a socket or a device that can't be used here"]
+}
+
 test "a file is known to differ from its listing only if it can be read" {
   Fs.files["reader/C1.MP4"] = "market".bytes
   card = Card.open("reader")
