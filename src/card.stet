@@ -11,6 +11,13 @@ pub data CardFile { path: Text, modified: FileTime, content: Content, clock: Str
 // Something on a card that can't be copied, or a part of it that couldn't be seen.
 pub data Obstacle { path: Text, reason: Text }
 
+fn Obstacle.of(path: Str, failure: io.Error) -> Obstacle {
+  Obstacle {
+    path,
+    reason: if failure.reason is :link { "it's a link" } else { "{failure.reason}" },
+  }
+}
+
 // What's on a card, going by its folders alone.
 pub data Outline { files: Map<Text, Stamp> = Map(), obstacles: List<Obstacle> = [] }
 
@@ -49,10 +56,11 @@ pub fn Card.outline(self) -> Outline {
         :folder => for name in reverse @folder.list_names(path) {
           pending.push(if path.is_empty() { name } else { "{path}/{name}" })
         }
+        :link => fail @folder.error(path, :link)
         else => fail @folder.error(path, :not_file)
       }
     } catch e {
-      outline.obstacles.push(Obstacle { path, reason: "{e.reason}" })
+      outline.obstacles.push(Obstacle.of(path, e))
     }
   }
 
@@ -64,7 +72,7 @@ pub fn Card.read(self) -> Reading {
   var reading = Reading { files: [], obstacles: before.obstacles }
   for path, stamp in before.files {
     file = @read_file(path, stamp.modified) catch e {
-      reading.obstacles.push(Obstacle { path, reason: "{e.reason}" })
+      reading.obstacles.push(Obstacle.of(path, e))
       continue
     }
 
