@@ -462,6 +462,17 @@ test "a preview says what it lacks" with scenarios {
   })
 }
 
+test "drives that share a disk aren't said to lack room" with scenarios {
+  with_drives(() => {
+    _ = output_of("scan A002 b")
+    (drives, disk) = each(("-d x", "lacie"), ("-d x -d x2", "lacie"), ("-d x2 -d x", "LaCie"))
+    result = run_command("{each("plan", "copy")} b {drives}")
+    expect result.stdout.lines().last()
+      == "  These drives are all on disk {disk}. Connect a drive on another disk."
+    expect result.exit_code == 1 and not result.stdout.contains("no room")
+  })
+}
+
 test "a preview doesn't take a new card for one with its names, sizes and times" with scenarios {
   with_drives(() => {
     _ = output_of("scan A002 b")
