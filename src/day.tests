@@ -275,6 +275,11 @@ fn Day.work(self, verb: Verb, readers: [Reader], volumes: [Volume]) {
     return
   }
 
+  if verb is not :verdict {
+    cards = if readers.is_empty() { @listed_cards.size } else { readers.size }
+    expect_true_advice(result, cards, volumes)
+  }
+
   cleared = readers.filter(reader => is_cleared(result, reader))
   expect result.stdout.count("CLEARED") == cleared.size
   if verb is :plan {
@@ -293,6 +298,18 @@ fn Day.work(self, verb: Verb, readers: [Reader], volumes: [Volume]) {
   if verb is :copy_cards and are_listed {
     @expect_finished(result, readers, volumes, before, after)
   }
+}
+
+// These drives never fill up, so all that they can lack is a second disk.
+fn expect_true_advice(result: CommandResult, cards: Size, volumes: [Volume]) {
+  advice = result.stdout.lines().filter(line => line.contains("Connect "))
+  if disks_where(volumes, _ => true) >= 2 {
+    expect advice.is_empty()
+    return
+  }
+
+  one_disk = "  These drives are all on disk {volumes[0].disk}. Connect a drive on another disk."
+  expect advice.size == cards and advice.all(line => line == one_disk)
 }
 
 // A preview says that all is well only if a copy could protect everything.

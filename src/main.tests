@@ -462,6 +462,17 @@ test "a preview says what it lacks" with scenarios {
   })
 }
 
+test "two disks that are too full are said to lack room" with scenarios {
+  with_drives(() => {
+    _ = output_of("scan A002 b")
+    main_host().edit_disk(disk => disk.free_bytes = 4)
+    result = run_command("{each("plan", "copy")} b {each("-d x -d y", "-d x -d x2 -d y")}")
+    expect result.exit_code == 1
+    expect result.stdout.lines().last()
+      == "  There's no room for all of its takes on two disks. Connect another drive."
+  })
+}
+
 test "drives that share a disk aren't said to lack room" with scenarios {
   with_drives(() => {
     _ = output_of("scan A002 b")
