@@ -6,7 +6,7 @@ import ./drive { Drive }
 import ./gathering { check_takes }
 import ./layout { Item }
 import ./plan { Job, Step, items_involved, takes_involved }
-import ./preview { no_room, prepare, say_step, say_waiting }
+import ./preview { prepare, say_shortage, say_step, say_waiting }
 import ./refusal { Refusal }
 import ./report { say, warn }
 import ./status { Status }
@@ -47,7 +47,7 @@ pub fn copy_cards(selection: Selection) -> Status {
 
     status = status.worse(give_verdict(subject, edit desk.drives))
     if not stage.has_room {
-      say("  {no_room}")
+      say_shortage(desk.drives)
       status = status.worse(:unfinished)
     }
   }

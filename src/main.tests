@@ -455,7 +455,7 @@ test "a preview says what it lacks" with scenarios {
     expect_refusal("plan a -d x -d y", "scan it first")
     scan_both()
     one_disk = run_command("plan a -d x -d x2")
-    expect one_disk.exit_code == 1 and one_disk.stdout.contains("Connect another drive.")
+    expect one_disk.exit_code == 1 and one_disk.stdout.contains("Connect a drive on another disk.")
     no_card = run_command("plan -d x -d y")
     expect no_card.stdout.contains("Card A002 is needed in a reader, for 2 files")
     expect no_card == CommandResult { exit_code: 1, stdout: no_card.stdout }

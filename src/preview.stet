@@ -5,6 +5,7 @@ import ./catalog { Catalog, Listing }
 import ./desk { Desk, Selection }
 import ./drive { Drive }
 import ./layout { Item }
+import ./names { is_same_name }
 import ./placement { Target }
 import ./plan { Job, Plan, Step, items_involved, jobs_for, make_plan }
 import ./refusal { Refusal }
@@ -66,7 +67,7 @@ pub fn show_plan(selection: Selection) -> Status {
     remark = if job.is_in_reader { "" } else { " (not in a reader)" }
     say("{at + 1}. {job.name}{remark}: {work_text(stage.steps)}")
     for step in stage.steps { say_step(step, desk.drives) }
-    if not stage.has_room { say("  {no_room}") }
+    if not stage.has_room { say_shortage(desk.drives) }
   }
 
   if not plan.gathering.is_empty() {
@@ -79,7 +80,15 @@ pub fn show_plan(selection: Selection) -> Status {
   if has_room and plan.waiting.is_empty() { :done } else { :unfinished }
 }
 
-pub const no_room = "There's no room for all of its takes on two disks. Connect another drive."
+// Says why a card can't be put on two disks.
+pub fn say_shortage(drives: [Drive]) {
+  disk = drives[0].volume.disk
+  if drives.all(drive => is_same_name(drive.volume.disk, disk)) {
+    say("  These drives are all on disk {disk}. Connect a drive on another disk.")
+  } else {
+    say("  There's no room for all of its takes on two disks. Connect another drive.")
+  }
+}
 
 fn work_text(steps: [Step]) -> Text {
   if steps.is_empty() { return "no transfers" }
