@@ -176,6 +176,17 @@ test "a card isn't labeled as a volume" with scenarios {
   })
 }
 
+test "an unscanned card of an unknown layout isn't labeled" with scenarios {
+  with_cards(() => {
+    clip = each("A001R1AB/A001C001_270108_R1AB.mxf", "FOLDER01/ZOOM0001/ZOOM0001_Tr1.WAV")
+    write_file("c/{clip}", "scene one")
+    before = all_files()
+    expect_refusal("register Main --disk lacie -d c", "--not-a-card")
+    expect all_files() == before
+    expect not main_host().edit_disk(disk => disk.is_folder("film"))
+  })
+}
+
 fn all_files() -> Map<Text, List<u8>> { main_host().edit_disk(disk => disk.files) }
 
 // Card a has been scanned, and the others haven't.
