@@ -21,6 +21,13 @@ pub fn give_label(path: Path, listings: [Listing], is_not_a_card: Bool) -> Text 
     name == label_file and (is_not_a_card or looks_like_card(path, listings) returned false)
   }
 
+  // Nor does one go beside anything that the editor can see, whichever camera may have written it.
+  claim before io.Folder.save_new(_, _, _, _, _) {
+    is_not_a_card or any io.list_names(listed) returned names {
+      identical(listed, path) and every name in names { name.starts_with(".") }
+    }
+  }
+
   claim never uses files except [
     files.read,
     io.Folder.open_to_edit,
