@@ -5,9 +5,10 @@
   system answers from memory where it can, so a drive that stores the wrong bytes can pass. Stet has
   no uncached read. The alternatives are to call C or `dd`, or to clear a card only by a `verdict`
   after the drives have been plugged in again.
-- **Should `register` ask before it labels any folder?** Here it refuses only what looks like a
-  card. An empty card, or an unscanned one laid out like an ARRI's or a Zoom's, gets a label if it's
-  given by mistake. The alternative is to need `--not-a-card` every time.
+- **Should `register` refuse an empty folder that's inside an unknown card?** Here it looks for
+  visible names only at the folder's own top, as the owner asked. So an empty FOLDER02 on an
+  unscanned Zoom card gets a label if it's given as the drive. The alternative is to need
+  `--not-a-card` for any folder that isn't the top of a volume.
 
 ## Rules that must always hold
 1. My card is cleared only when every file on it has verified copies on two different physical
@@ -19,6 +20,7 @@
    for a copy.
 6. Nothing that I have on a drive is overwritten or deleted.
 7. A preview changes nothing.
+8. A card with footage on it is never labeled unless I say that it's not a card.
 
 ## Other rules
 - A card is the top of a volume. A plain folder will do if it's on the same file system as the
@@ -54,8 +56,8 @@
 - A folder is taken for part of a card if one above it has a camera's folders, a BRAW clip, clips
   and at most one other name, or all of a listed card's files. The home folder and those above it
   never are.
-- `register` refuses a folder that's part of a card, or has a camera's folders, a clip or a listed
-  card's names at its top, unless it's given `--not-a-card`.
+- `register` also needs `--not-a-card` for an unlabeled folder that's part of a card, or has a
+  listed card's names at its top, even if it's empty or they're hidden.
 - `register` refuses to change both the name and the disk of a labeled folder, which may be a clone.
 - A clone is told from its original only when it's registered, or both are connected.
 - Two drives with one label are refused, and so is one whose `cardclear` folder is another mount.

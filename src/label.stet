@@ -47,6 +47,12 @@ pub fn give_label(path: Path, listings: [Listing], is_not_a_card: Bool) -> Text 
     )
   }
 
+  if not is_not_a_card and io.list_names(path).any(name => not name.starts_with(".")) {
+    fail Refusal(
+      "{folder.name} isn't empty, so it may be a card. If it's a drive, add --not-a-card"
+    )
+  }
+
   id = "{uuid.v4(Random.bytes(16))}"
   folder.save_new(label_file, "{id}\n")
   id

@@ -79,7 +79,7 @@ type Command =
 data Registration {
   disk: Name,        // the physical disk. Give all of its partitions the same name
   drive: cli.File,   // where the volume is mounted
-  not_a_card: Bool,  // go ahead, though it looks like a card
+  not_a_card: Bool,  // go ahead, though it isn't empty, or looks like a card
 }
 
 data Scan {

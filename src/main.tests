@@ -187,6 +187,23 @@ test "an unscanned card of an unknown layout isn't labeled" with scenarios {
   })
 }
 
+test "a drive needs --not-a-card only for a visible name, and only once" with scenarios {
+  with_cards(() => {
+    write_file("x/.Trashes/note", "old")
+    write_file("y/.Trashes/note", "old")
+    if each(true, false) {
+      write_file("y/notes.txt", "reel list")
+    } else {
+      main_host().edit_disk(disk => disk.folders["y/lost+found"] = true)
+    }
+
+    _ = output_of("register X --disk lacie -d x")
+    expect_refusal("register Y --disk seagate -d y", "--not-a-card")
+    _ = output_of("register Y --disk seagate -d y --not-a-card")
+    _ = output_of("register Y --disk toshiba -d y")
+  })
+}
+
 fn all_files() -> Map<Text, List<u8>> { main_host().edit_disk(disk => disk.files) }
 
 // Card a has been scanned, and the others haven't.
