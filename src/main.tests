@@ -1,12 +1,39 @@
 // These tests run the real main on a simulated machine.
 import file_details
+import grants
 import sim
 import server/scenarios {
   CommandResult, check_all_or_nothing, check_concurrent, main_host, power_loss, read_file,
   remove_file, run_command, write_file,
 }
 import ./day
+import ./page_cache { Eviction, PageCache }
 import ./samples { sample_content, sample_stream }
+
+// The simulated disk plays the computer's memory. A path is in a list if it starts with an item.
+shared type FakeCache {
+  unsupported: List<Text> = [],
+  failing: List<Text> = [],
+  counterfeit: List<Text> = [],  // These files are wrong once they come from their drive.
+}
+
+FakeCache is PageCache {
+  fn can_evict(self, _folder: grants.Readable) -> Bool { not @unsupported.has("") }
+
+  fn evict(self, path: [u8], _inode: Int) -> Eviction {
+    if @unsupported.any(start => path.starts_with(start)) { return :unsupported }
+    if @failing.any(start => path.starts_with(start)) { return :failed }
+    if @counterfeit.any(start => path.starts_with(start)) {
+      main_host().edit_disk(disk => if edit disk.files.get(path.utf8_lossy()) is some(bytes) {
+        for edit byte in bytes { byte = 0 }
+      })
+    }
+
+    :evicted
+  }
+}
+
+with PageCache = FakeCache {}
 
 const two_cards: [(Str, [u8])] = [
   ("a/CLIP/C0001.MP4", "market scene"),
@@ -303,6 +330,51 @@ test "a copy that differs only in its last byte doesn't count" with scenarios {
 
     result = run_command("verdict c -d x -d y")
     expect result.exit_code == 1 and result.stdout.ends_with("  C1.MP4: only on disk lacie\n")
+  })
+}
+
+test "a drive that stores the wrong bytes clears no card, whoever made its copies" with scenarios {
+  with_drives(() => {
+    _ = output_of("scan A002 b")
+    match each("nobody", "copy", "the editor") {
+      "copy" => _ = output_of("copy b -d x -d y")
+      "the editor" => for folder in ["x", "y"] { copy_b_by_hand(folder) }
+      else => copy_b_by_hand("x")
+    }
+
+    PageCache.counterfeit = ["y/"]
+    if each(true, false) {
+      copied = run_command("copy b -d x -d y")
+      expect copied.exit_code == 1
+      expect copied.stdout.contains("KEEP, do not reuse. Unprotected: 2 files, 17 B.")
+    }
+
+    result = run_command("verdict b -d x -d y")
+    expect result.exit_code == 1 and result.stdout.count(": only on disk lacie\n") == 2
+  })
+}
+
+test "a verdict goes by what the card holds, and not by what was last read of it" with scenarios {
+  with_drives(() => {
+    _ = output_of("scan A002 b")
+    _ = output_of("copy b -d x -d y")
+    PageCache.counterfeit = ["b/INDEX.XML"]
+    result = run_command("{each("copy", "verdict")} b -d x -d y")
+    expect result.exit_code == 1 and result.stdout.ends_with("  INDEX.XML: no verified copy\n")
+  })
+}
+
+test "a file that can't be had from its drive is unreadable, unless there was a warning"
+    with scenarios {
+  with_drives(() => {
+    _ = output_of("scan A002 b")
+    _ = output_of("copy b -d x -d y")
+    (start, line) =
+      each(("y/", "  INDEX.XML: only on disk lacie\n"), ("b/IN", "  can't read INDEX.XML: "))
+    if each(true, false) { PageCache.failing = [start] } else { PageCache.unsupported = [start] }
+    result = run_command("{each("copy", "verdict")} b -d x -d y")
+    expect result.exit_code == 1 and result.stdout.contains(line)
+    expect not result.stdout.contains("CLEARED")
   })
 }
 

@@ -1,0 +1,13 @@
+// The system's memory of files that have been read or written.
+import grants
+
+pub type Eviction = evicted | unsupported | failed
+
+pub port PageCache {
+  // Whether `evict` is supported in this folder.
+  can_evict(folder: grants.Readable) readonly -> Bool
+
+  // After `evicted`, a read of the file gives only bytes that have come from its drive since this
+  // call began. `inode` makes sure that the path still leads to the file that the caller has open.
+  evict(path: [u8], inode: Int) -> Eviction
+}
