@@ -1,10 +1,6 @@
 # Notes
 
 ## Open questions about the spec
-- **Must a new copy be read back from the disk itself?** Here it's flushed and read back, but the
-  system answers from memory where it can, so a drive that stores the wrong bytes can pass. Stet has
-  no uncached read. The alternatives are to call C or `dd`, or to clear a card only by a `verdict`
-  after the drives have been plugged in again.
 - **Should `register` refuse an empty folder that's inside an unknown card?** Here it looks for
   visible names only at the folder's own top, as the owner asked. So an empty FOLDER02 on an
   unscanned Zoom card gets a label if it's given as the drive. The alternative is to need
@@ -21,6 +17,8 @@
 6. Nothing that I have on a drive is overwritten or deleted.
 7. A preview changes nothing.
 8. A card with footage on it is never labeled unless I say that it's not a card.
+9. "Verified" means that the bytes came back from that drive in that run, or I'm warned. A verdict's
+   reading of the card comes from the card likewise.
 
 ## Other rules
 - A card is the top of a volume. A plain folder will do if it's on the same file system as the
@@ -37,6 +35,9 @@
 - A listing never changes. A card that's scanned again with the same contents keeps its first name.
 - `plan` and `copy` pick a card's listing by its files' names, sizes, times and first 64 KiB. Only a
   verdict reads all of it.
+- `scan` and `plan` may read from the computer's memory, and don't warn of it.
+- In `copy` and `verdict`, a file that fails to come from its drive is unreadable. So is one on an
+  unsupported file system that's mounted inside a card, unless that run has given its warning.
 - Names of cards, volumes and disks are compared without case or spaces at their ends.
 - A copy that the editor made counts wherever it is on a volume, and is never moved unless it's in
   `cardclear/takes` or `cardclear/set-aside`. Folders that start with `.`, `$`, `#` or `@`, such as

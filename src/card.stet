@@ -88,6 +88,14 @@ pub fn Card.read(self) -> Reading {
 }
 
 fn Card.read_file(self, path: Str, modified: FileTime) -> CardFile {
+  claim if succeeds {
+    any io.Folder.open(_, opened) returned file {
+      opened == path and any read_content(source) returned found {
+        source.name == file.name and found == result.content
+      }
+    }
+  }
+
   file = @open_file(path)
   clock = if is_avchd(path) { read_clock(file) } else { none }
   CardFile { path, modified, content: read_content(file), clock }

@@ -1,7 +1,8 @@
 import file_details
 import system { FakeDisk }
+import ./reads { FromAnywhere, Reads }
 
-with Fs, Disk, FileInfo, FileControl = FakeDisk.new()
+with Fs, Disk, FileInfo, FileControl = FakeDisk.new(), Reads = FromAnywhere {}
 
 test "every file is read, even a hidden or an empty one" {
   Fs.files["card/CLIP/C0001.MP4"] = "abc".bytes

@@ -3,6 +3,7 @@ import codec
 import io
 import sha256
 import system { FileTime }
+import ./reads { Reads }
 
 pub const head_bytes = 1 << 16
 
@@ -28,7 +29,13 @@ pub fn read_head(file: io.File) -> Digest {
 
 // Reads the whole file. Fails if it changes meanwhile.
 pub fn read_content(file: io.File) -> Content {
+  // Nothing is hashed until the command has had its say on where the bytes come from.
+  claim before io.File.read_with(source, _, _, _) {
+    any Reads.prepare(prepared) returned _ { prepared.name == source.name }
+  }
+
   file.fail_if_changed(() => {
+    Reads.prepare(file)
     var hash = sha256.Sha256.new()
     file.read_with(chunk => hash.add(chunk))
     Content { size: hash.size(), head: read_head(file), sha256: codec.hex(hash.digest()) }

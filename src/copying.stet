@@ -12,12 +12,15 @@ import ./report { say, warn }
 import ./status { Status }
 import ./transfer { Mismatch, discard_partials }
 import ./verdict { Subject, give_verdict }
+import ./reads
 
 pub fn copy_cards(selection: Selection) -> Status {
   claim if succeeds and result is :done | :unread { check_takes returned :done }
   claim if succeeds and result is :done {
     every give_verdict(_, _) returned outcome { outcome is :done }
   }
+
+  claim never uses reads.FromAnywhere.prepare
 
   // Only the drives are opened to be changed, and only once they're known to be apart from the
   // cards.

@@ -8,6 +8,7 @@ import ./desk { Selection }
 import ./names { Name }
 import ./preview
 import ./project
+import ./reads { FromAnywhere, FromDrives, Reads }
 import ./recording
 import ./refusal { Refusal }
 import ./report { warn }
@@ -133,14 +134,19 @@ fn run(command: Command) -> Status {
       options.drive.path(),
       options.not_a_card,
     )
-    :scan(name, card, options) =>
+    :scan(name, card, options) => with Reads = FromAnywhere {} {
       recording.scan(project, name, card.path(), options.salvage, options.whole_card)
+    }
     :takes => takes.show(project)
     :join(clips) => takes.join(project, clips)
     :split(clip) => takes.split(project, clip)
-    :plan(work) => preview.show_plan(work.selection(project))
-    :offload(work) => copying.copy_cards(work.selection(project))
-    :verdict(work) => verdict.give_verdicts(work.selection(project))
+    :plan(work) => with Reads = FromAnywhere {} { preview.show_plan(work.selection(project)) }
+    :offload(work) => with Reads = FromDrives(work.cards + work.drives) {
+      copying.copy_cards(work.selection(project))
+    }
+    :verdict(work) => with Reads = FromDrives(work.cards + work.drives) {
+      verdict.give_verdicts(work.selection(project))
+    }
   }
 }
 

@@ -378,6 +378,29 @@ test "a file that can't be had from its drive is unreadable, unless there was a 
   })
 }
 
+test "a system that can't read past its memory warns once, and goes on" with scenarios {
+  with_drives(() => {
+    PageCache.unsupported = [""]
+    _ = output_of("scan A002 b")
+    _ = output_of("plan b -d x -d y")
+    for command in ["copy", "verdict"] {
+      result = run_command("{command} b -d x -d y")
+      expect result.exit_code == 0 and result.stdout.ends_with(b_cleared)
+      expect result.stderr.lines().size == 1
+      expect result.stderr.contains("plug them in again and run verdict")
+    }
+  })
+}
+
+test "a scan and a preview may read from memory" with scenarios {
+  with_drives(() => {
+    for folder in ["x", "y"] { copy_b_by_hand(folder) }
+    _ = output_of("scan A002 b")
+    _ = output_of("plan b -d x -d y")
+    expect PageCache.evict never called
+  })
+}
+
 test "a card that gains a clip as it's being read isn't cleared" with scenarios {
   with_drives(() => {
     for folder in ["x", "y"] { copy_b_by_hand(folder) }

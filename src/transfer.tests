@@ -1,8 +1,9 @@
 import sim
 import system { FakeDisk }
+import ./reads { FromAnywhere, Reads }
 import ./samples { sample_content }
 
-with Fs, Disk, FileInfo, FileControl = FakeDisk.new()
+with Fs, Disk, FileInfo, FileControl = FakeDisk.new(), Reads = FromAnywhere {}
 
 const home = "cardclear/cards/A/C1.MP4"
 

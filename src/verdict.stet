@@ -9,6 +9,7 @@ import ./drive { Drive }
 import ./names { is_same_name }
 import ./report { amount_text, say, say_obstacles }
 import ./status { Status }
+import ./reads
 
 // What a verdict is about.
 pub type Subject { title: Text, reading: Reading, is_in_reader: Bool }
@@ -34,6 +35,8 @@ pub fn give_verdicts(selection: Selection) -> Status {
   claim if succeeds and result is :done {
     every give_verdict(_, _) returned outcome { outcome is :done }
   }
+
+  claim never uses reads.FromAnywhere.prepare
 
   // The drives are opened to edit only so that they can be flushed.
   claim never uses files except [files.read, io.Folder.open_to_edit, io.Folder.sync_all]

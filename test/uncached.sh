@@ -14,10 +14,12 @@ clip_bytes=50000000
 # A shell's count includes those of the children that have ended.
 bytes_read() { sed -n 's/^read_bytes: //p' "/proc/$$/io"; }
 
+program=$PROGRAM
+
 # Runs a command that has to clear the card, by reading it and both of its copies from the disk.
 expect_cleared_from_disk() {
   before=$(bytes_read)
-  "$PROGRAM" "$1" card $drives > out 2> err
+  "$program" "$1" card $drives > out 2> err
   count=$(($(bytes_read) - before))
   grep -q CLEARED out
   diff /dev/null err
@@ -42,3 +44,27 @@ for command in verdict copy; do
   for volume in x y; do cp card/C0001.MP4 "$volume/mine.mp4"; done
   expect_cleared_from_disk "$command" 'copies by hand that are still being written'
 done
+
+# Runs the program while the clips are mapped into memory, where they can't be evicted. It adopts the
+# C code's process, so that its reads are counted too.
+beside_a_player() {
+  python3 - "$PROGRAM" "$@" <<'END'
+import ctypes, mmap, os, subprocess, sys
+PR_SET_CHILD_SUBREAPER = 36
+ctypes.CDLL(None).prctl(PR_SET_CHILD_SUBREAPER, 1, 0, 0, 0)
+flags = mmap.MAP_SHARED | mmap.MAP_POPULATE
+clips = [
+    mmap.mmap(os.open(path, os.O_RDONLY), 0, flags, mmap.PROT_READ)
+    for path in ["card/C0001.MP4", "x/mine.mp4", "y/mine.mp4"]
+]
+subprocess.run(sys.argv[1:], check=True)
+try:
+    while True:
+        os.wait()
+except ChildProcessError:
+    pass
+END
+}
+
+program=beside_a_player
+expect_cleared_from_disk verdict 'while a player has them open'
