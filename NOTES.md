@@ -19,6 +19,8 @@
 8. A card with footage on it is never labeled unless I say that it's not a card.
 9. "Verified" means that the bytes came back from that drive in that run, or I'm warned. A verdict's
    reading of the card comes from the card likewise.
+10. None of my files is opened unless it's on a card or drive that I gave, or in the project. Above
+    those, the program only looks at names and sizes.
 
 ## Other rules
 - A card is the top of a volume. A plain folder will do if it's on the same file system as the

@@ -5,6 +5,7 @@ foreign src/page_cache sandboxed
 // All that this program may access. If its code needs more, stet check says what to add.
 limits src/main.stet
   // It looks at the folders above the ones that it's given, to see whether they're on a card.
+  // No line here can allow just that, so the claims in src/main.stet say which files it may open.
   // Check can't trace the drives' paths, so it warns that one of those might be edited. None is.
   may read anything
   may edit $--drive, each $--drive, $CARDCLEAR_PROJECT, $HOME/.cardclear

@@ -38,6 +38,10 @@ pub fn copy_cards(selection: Selection) -> Status {
 
   var status = Status.done
   for stage in plan.stages {
+    invariant if status is :done {
+      every give_verdict(_, _) returned outcome { outcome is :done }
+    }
+
     status = status.worse(carry_out(stage.steps, jobs, readers, edit desk.drives))
 
     // The card is closed here, so that it can be ejected while the others are copied.

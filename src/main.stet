@@ -2,10 +2,12 @@
 import cli
 import io
 import settings
+import system { Disk }
 import ./card { Card }
 import ./copying
 import ./desk { Selection }
 import ./names { Name }
+import ./page_cache { PageCache }
 import ./preview
 import ./project
 import ./reads { FromAnywhere, FromDrives, Reads }
@@ -25,11 +27,38 @@ claim before Card.open(path) { surroundings.refuse_part_of_card(folder: path) re
 claim never uses verdict.cleared_line except [verdict.announce]
 claim never uses verdict.announce except [verdict.give_verdict]
 
-// These are all the ways in which the program changes a file or a folder. Those in the first group
-// can't lose a file, and `update` saves only the program's records.
+// These are all the ways in which the program reaches a file or a folder.
 claim never uses files except [
-  files.read,
+  // These look at names and sizes, and open no file.
+  io.exists,
+  io.stat,
+  io.list_names,
+  io.real_path,
+  io.is_within,
+  io.is_same_file,
+
+  // These open a path. The claims below say which.
+  io.read,
+  io.Folder.open_to_read,
   io.Folder.open_to_edit,
+
+  // These read inside a folder that's open, and can't lead out of it.
+  io.Folder.exists,
+  io.Folder.stat,
+  io.Folder.list_names,
+  io.Folder.walk,
+  io.Folder.read,
+  io.Folder.read_text,
+  io.Folder.open,
+  io.File.size,
+  io.File.stat,
+  io.File.read_exact,
+  io.File.read_with,
+  io.File.fail_if_changed,
+  Disk.free_space,
+  PageCache,
+
+  // These changes can't lose a file.
   io.Folder.lock,
   io.Folder.sync,
   io.Folder.sync_all,
@@ -39,13 +68,36 @@ claim never uses files except [
   io.Folder.save_new,
   io.Folder.rename_new,
 
+  // These can, so the claims below limit them.
   io.Folder.remove,
   io.Folder.save,
   io.Folder.open_to_write,
   io.File.resize,
   io.File.write_at,
-  project.update,
+  io.make_folders,
+  io.lock,
+  io.save,
 ]
+
+// These are only for the program's records.
+claim never uses io.read except [project.load]
+claim never uses io.make_folders except [project.update]
+claim never uses io.lock except [project.update]
+claim never uses io.save except [project.update]
+
+// No file is opened unless it's in a folder on the command line, or is one of the project's
+// records.
+claim before io.Folder.open_to_read(path) { is_given(path) }
+claim before io.Folder.open_to_edit(path) { is_given(path) }
+claim before io.read(file, _) { is_record(file) }
+
+spec fn is_given(path: Path) -> Bool {
+  any cli.File.path(_) returned given { identical(given, path) }
+}
+
+spec fn is_record(file: Path) -> Bool {
+  any project_folder() returned folder { project.is_record_of(folder, file) }
+}
 
 // Only the program's own partial files are ever removed, replaced or written to.
 claim before io.Folder.remove(_, path, _) { is_partial(path) }
@@ -114,6 +166,8 @@ fn project_folder() -> Path {
 }
 
 fn Work.selection(self, project: Path) -> Selection {
+  claim every path in result.cards + result.drives { is_given(path) }
+
   Selection {
     project,
     cards: @cards.map(card => card.path()),

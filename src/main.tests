@@ -130,6 +130,14 @@ fn with_drives(scene: fn()) {
   })
 }
 
+test "the project's folder holds both of its records" with scenarios {
+  with_drives(() => {
+    _ = output_of("scan A001 a")
+    expect all_files().keys().filter(path => path.ends_with(".json")).sorted()
+      == ["film/cards.json", "film/register.json"]
+  })
+}
+
 test "registering a volume again corrects it, and a name is used once" with scenarios {
   with_drives(() => {
     expect_refusal("register X --disk seagate -d y", "already called X")

@@ -59,6 +59,9 @@ fn target_of(drive: Drive, wanted: [Item]) -> Target {
 
 pub fn show_plan(selection: Selection) -> Status {
   claim never uses files except [files.read]
+  claim before io.Folder.open_to_read(path) {
+    selection.cards.has(path) or selection.drives.has(path)
+  }
 
   var desk = Desk.open(selection, path => io.Folder.open_to_read(path))
   (jobs, plan) = prepare(edit desk)

@@ -6,8 +6,19 @@ import ./refusal { Refusal }
 import ./register { Register }
 import ./surroundings { refuse_project_on_card }
 
+fn catalog_file(project: Path) -> Path { "{project}/cards.json" }
+
+fn register_file(project: Path) -> Path { "{project}/register.json" }
+
+pub spec fn is_record_of(project: Path, file: Path) -> Bool {
+  any catalog_file(folder) returned path { folder == project and path == file }
+    or any register_file(folder) returned path { folder == project and path == file }
+}
+
 pub fn load_catalog(project: Path) -> Catalog {
-  catalog = load("{project}/cards.json", Catalog.new())
+  claim before io.read(file, _) { is_record_of(project, file) }
+
+  catalog = load(catalog_file(project), Catalog.new())
   if not catalog.lists_every_piece() {
     fail Refusal("{project}/cards.json is damaged: a take has a piece that's on no card")
   }
@@ -16,16 +27,18 @@ pub fn load_catalog(project: Path) -> Catalog {
 }
 
 pub fn change_catalog(project: Path, change: fn(edit Catalog) fails Refusal) {
-  update(project, "{project}/cards.json", Catalog.new(), change)
+  update(project, catalog_file(project), Catalog.new(), change)
 }
 
-pub fn load_register(project: Path) -> Register { load("{project}/register.json", Register.new()) }
+pub fn load_register(project: Path) -> Register { load(register_file(project), Register.new()) }
 
 pub fn change_register(project: Path, change: fn(edit Register) fails Refusal) {
-  update(project, "{project}/register.json", Register.new(), change)
+  update(project, register_file(project), Register.new(), change)
 }
 
 fn load<T: Json + Owned>(file: Path, take empty: T) -> T {
+  claim before io.read(opened, _) { opened == file }
+
   saved = io.read(file) catch io.Error { reason: :missing, .. } { return empty }
   json.decode_saved<T>(saved) catch e { fail Refusal("{file} is damaged: {e}") }
 }
