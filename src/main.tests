@@ -975,6 +975,58 @@ test "a copy that goes bad as it's being used stops counting, and the card is us
   })
 }
 
+test "a first card, from a wrong folder and one disk to its clearance" with scenarios {
+  files: [(Str, [u8])] = [
+    ("arri/A001R1AB/A001C001_270108_R1AB.mxf", "scene one\n"),
+    ("main/Old films/cut.txt", "reel list\n"),
+    ("spare/.Trashes/note", "old\n"),
+    ("card1/C0001.MP4", "market\n"),
+    ("notes.txt", "private\n"),
+  ]
+
+  scenarios.run(main, autostart: false, settings: ["CARDCLEAR_PROJECT=film"], files: files, () => {
+    before = all_files()
+    refused = run_command("register Main --disk lacie -d arri")
+    expect refused == CommandResult { exit_code: 2, stderr: refused.stderr }
+    expect refused.stderr.contains("--not-a-card")
+    expect all_files() == before and not main_host().edit_disk(disk => disk.is_folder("film"))
+
+    expect output_of("register Main --disk lacie -d main --not-a-card")
+      == "Volume Main is on disk lacie.\n"
+    expect output_of("register Spare --disk LaCie -d spare")
+      == "Volume Main is on disk lacie.\nVolume Spare is on disk LaCie.\n"
+    expect output_of("scan A001 card1") == "Listed A001: 1 file, 7 B.\n"
+    expect run_command("plan card1 -d spare --trust-register") == CommandResult {
+      exit_code: 1,
+      stdout: """
+        1. A001: 7 B to copy
+          copy A001:C0001.MP4 (7 B) to Spare:cardclear/cards/A001-f63b75d4/C0001.MP4
+          These drives are all on disk LaCie. Connect a drive on another disk.
+
+        """,
+    }
+
+    expect run_command("copy card1 -d main --trust-register") == CommandResult {
+      exit_code: 1,
+      stdout: """
+          copy A001:C0001.MP4 (7 B) to Main:cardclear/cards/A001-f63b75d4/C0001.MP4
+        A001 in card1: KEEP, do not reuse. Unprotected: 1 file, 7 B.
+          C0001.MP4: only on disk lacie
+          These drives are all on disk lacie. Connect a drive on another disk.
+
+        """,
+    }
+
+    expect output_of("register Main --disk seagate -d main")
+      == "Volume Spare is on disk LaCie.\nVolume Main is on disk seagate.\n"
+    expect output_of("copy card1 -d main -d spare --trust-register") == """
+        copy A001:C0001.MP4 (7 B) to Spare:cardclear/cards/A001-f63b75d4/C0001.MP4
+      A001 in card1: CLEARED, safe to reuse. 1 file, 7 B, verified on two disks.
+
+      """
+  })
+}
+
 test "every rule holds through a day of work" (turns: day.Turns) with scenarios {
   set_time_limit(120s)
   scenarios.run(main, autostart: false, settings: ["CARDCLEAR_PROJECT=film"], () => day.play(turns))
