@@ -5,6 +5,10 @@
   visible names only at the folder's own top, as the owner asked. So an empty FOLDER02 on an
   unscanned Zoom card gets a label if it's given as the drive. The alternative is to need
   `--not-a-card` for any folder that isn't the top of a volume.
+- **Should the C code stay in its sandbox?** Here it does, so the system sees to it that it changes
+  no file and opens only what was given. But then a home folder used as a drive gets the warning, a
+  Linux without Landlock needs a setting, and on Windows an unlocked NTFS card's access list would
+  change, despite rule 3. The alternative is to trust it, which ends those three and that guarantee.
 
 ## Rules that must always hold
 1. My card is cleared only when every file on it has verified copies on two different physical
@@ -29,8 +33,8 @@
 - A listing is made only by reading its card.
 - A copy on an unplugged drive doesn't count, so two disks have to be connected at once to clear a
   card.
-- A card doesn't wait for the rest of its take. Its piece is moved in beside the others when they
-  arrive. Until then, if it has been joined to another piece, `copy` clears the card but exits with 1.
+- A card doesn't wait for the rest of its take. Its piece is moved in beside the others when
+  they arrive. Until then, if it's joined to another piece, `copy` clears the card but exits with 1.
 - Hidden and empty files count like any others. Empty folders aren't copied, and nor are files' times.
 - A card with no files, or with a link or anything unreadable on it, is never cleared. `scan` lists
   part of a card only with `--salvage`.

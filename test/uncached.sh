@@ -10,11 +10,10 @@ esac
 export CARDCLEAR_PROJECT=film
 drives='-d x -d y --trust-register'
 clip_bytes=50000000
+program=$PROGRAM
 
 # A shell's count includes those of the children that have ended.
 bytes_read() { sed -n 's/^read_bytes: //p' "/proc/$$/io"; }
-
-program=$PROGRAM
 
 # Runs a command that has to clear the card, by reading it and both of its copies from the disk.
 expect_cleared_from_disk() {
@@ -45,8 +44,8 @@ for command in verdict copy; do
   expect_cleared_from_disk "$command" 'copies by hand that are still being written'
 done
 
-# Runs the program while the clips are mapped into memory, where they can't be evicted. It adopts the
-# C code's process, so that its reads are counted too.
+# Runs the program while the clips are mapped into memory, where they can't be evicted. It adopts
+# the C code's process, so that its reads are counted too.
 beside_a_player() {
   python3 - "$PROGRAM" "$@" <<'END'
 import ctypes, mmap, os, subprocess, sys
